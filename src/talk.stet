@@ -1,0 +1,116 @@
+// Handles one connection: it reads each line, runs it as a command, and sends the player's news.
+import net
+import tasks
+import server/listener
+import ./command { Command, Misread }
+import ./party { Refusal }
+import ./state { Membership }
+
+const max_line_size = 256
+
+pub const options: listener.Options = listener.Options {
+  idle_timeout: 10m,  // Long enough to read the rules before joining.
+  shutdown_timeout: 4s,
+  files_per_connection: 0,
+  memory_per_connection: 96 << 10,  // Most of this is for a full outbox.
+  limits: tasks.Limits { cpu: :per_slice(10s), memory: 4 << 20 },
+}
+
+const welcome = """
+  THE FIRST BREATH PARTY
+  It is 2.4 billion years ago. You are a mat of cyanobacteria, and you and your
+  friends are planning a surprise party for a planet.
+
+  Agree on a name for the party, and type: join PARTY YOURNAME
+  Type help for the rules.
+
+  """
+
+const help = """
+  COMMANDS
+    join PARTY YOURNAME  meet your friends, who type the same PARTY
+    quit                 drift away
+
+  """
+
+const farewell = "You drift away.\n"
+
+pub fn handle_connection(edit connection: listener.Connection) {
+  connection.send(welcome)
+  membership = wait_to_join(edit connection) else return connection.send(farewell)
+
+  // A player may wait a long time for friends. TCP keepalive drops one who has gone.
+  connection.idle_timeout = forever
+  attend(edit connection, membership)
+}
+
+// Returns none if the player quits first.
+fn wait_to_join(edit connection: listener.Connection) -> Membership? {
+  loop {
+    connection.mark_idle()
+    line = connection.read_line(max_line_size) catch :too_long {
+      skip_long_line(edit connection)
+      continue
+    }
+
+    match understand(edit connection, line) else continue {
+      :blank => {}
+      :help => connection.send(help)
+      :quit => return none
+      :join(party_name, name) => {
+        return state.join(party_name, name) catch Refusal(refusal) {
+          connection.send("{refusal.reason}\n")
+          continue
+        }
+      }
+    }
+  }
+}
+
+fn attend(edit connection: listener.Connection, membership: Membership) {
+  loop {
+    outbox = membership.take_outbox()
+    connection.send(outbox.text)
+    if outbox.is_last { return }
+
+    connection.mark_idle()
+    line = connection.read_line_or(
+      max_line_size,
+      membership.news(),
+      () => membership.has_news(),
+    ) catch :too_long {
+      skip_long_line(edit connection)
+      continue
+    }
+
+    match understand(edit connection, line else continue) else continue {
+      :blank => {}
+      :help => connection.send(help)
+      :quit => return connection.send(farewell)
+      :join(_, _) => connection.send("You are already at a party.\n")
+    }
+  }
+}
+
+// People mistype, so a bad line gets advice, and doesn't close the connection.
+fn understand(edit connection: listener.Connection, line: [u8]) -> Command? {
+  command.parse(line) catch Misread(misread) {
+    connection.send("{misread.advice}\n")
+    return none
+  }
+}
+
+fn skip_long_line(edit connection: listener.Connection) {
+  connection.skip_line()
+  connection.send("That line is too long.\n")
+}
+
+// The listener calls this whenever a connection ends, unless handle_connection returned normally.
+pub fn send_goodbye(socket: net.Conn, reason: listener.EndReason) {
+  match reason {
+    :full => _ = Net.write(socket, "The ocean is full. Try again later.\n")
+    :idle => _ = Net.write(socket, "You have been still so long that you fossilize.\n")
+    :draining => _ = Net.write(socket, "The server is closing, and an ice age begins.\n")
+    :too_long | :stopped(_) | :closed | :aborted => {}
+  }
+}
