@@ -1,7 +1,7 @@
 // One party: who is at it, and what each of them has yet to be told.
 import ./command { Name }
+import ./day { max_mats }
 
-const max_mats = 5
 const max_outbox_size = 64 << 10  // A player who falls further behind than this is disconnected.
 
 // What a player has yet to be sent. If `is_last` is set, their connection ends after that.
