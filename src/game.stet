@@ -1,0 +1,137 @@
+// One sea, from the deal to its ending. The iron is private to this module, which gives it out in
+// two ways: a View, which leaves out the viewer's own, and the Record, once play is over.
+import ./day { Hint, Layer, Plan, Seat, are_valid, max_mats, min_mats }
+import ./sea { Sea }
+
+pub const least_belch = 3
+pub const most_belch = 9
+
+// The fresh iron that the volcano leaves in a bay that fizzed without the others.
+pub type Belch = Int where least_belch <= it <= most_belch
+
+pub type Ending = won | out_of_days | called_off
+
+// `soaked` is the oxygen that has landed since the bay was dealt, or last refilled by a belch.
+type Bay { iron: Size, soaked: Size = 0, was_refilled: Bool = false }
+
+pub type Game {
+  pub readonly sea: Sea,
+  pub readonly ending: Ending? = none,
+  bays: List<Bay>,
+  layers: List<Layer> = [],
+}
+  claim min_mats <= @bays.size <= max_mats
+  claim @layers.size <= @sea.days and if @ending is none { @layers.size < @sea.days }
+  // The mats have won exactly when every bay fizzed on the last day that was played.
+  claim (@ending == :won) == (@layers.last() is some(layer) and all_fizzed(layer))
+
+pub spec fn all_fizzed(layer: Layer) -> Bool {
+  every band in layer.bands { band.escaped > 0 }
+}
+
+pub spec fn is_deal(sea: Sea, iron: [Size]) -> Bool {
+  min_mats <= iron.size <= max_mats
+    and every amount in iron { sea.least_iron <= amount <= sea.most_iron }
+}
+
+pub fn Game.new(sea: Sea, iron: [Size]) -> Game {
+  proved require is_deal(sea, iron)
+
+  Game { sea, bays: iron.map(amount => Bay { iron: amount }) }
+}
+
+pub fn Game.mats(self) -> Int { @bays.size }
+
+// Plays out everyone's plans at once. There's a belch for each bay, in case it's needed.
+pub fn Game.dusk(edit self, plans: [Plan], belches: [Belch]) {
+  require @ending is none and belches.size == @bays.size
+  proved require are_valid(plans, @bays.size)
+  claim @sea == old @sea and @bays.size == (old @bays).size
+
+  // The day is added to the record as it was played, and no earlier day changes.
+  claim @layers.size == (old @layers).size + 1 and @layers[..@layers.size - 1] == old @layers
+  claim every seat, band in @layers[@layers.size - 1].bands {
+    band.iron == (old @bays)[seat].iron and band.plan == plans[seat]
+  }
+
+  // Iron only goes by rusting, and only comes by a belch after a fizz that didn't win.
+  claim every seat, band in @layers[@layers.size - 1].bands {
+    @bays[seat].iron
+      == band.iron
+        - band.rusted
+        + if band.escaped > 0 and @ending != :won { belches[seat] } else { 0 }
+  }
+
+  // Play goes on until the mats win or have had all their days.
+  claim (@ending is none) == (@ending != :won and @layers.size < @sea.days)
+
+  layer = day.settle(@bays.map(bay => bay.iron), plans)
+  has_won = layer.fizzed_together()
+  for seat, band in layer.bands {
+    edit bay = @bays[seat]
+    if band.fizzed() and not has_won {
+      bay = Bay { iron: belches[seat], was_refilled: true }
+    } else {
+      bay.iron -= band.rusted
+      bay.soaked += band.rusted + band.escaped
+    }
+  }
+
+  @layers.push(layer)
+  if has_won { @ending = :won } else if @layers.size == @sea.days { @ending = :out_of_days }
+}
+
+pub fn Game.call_off(edit self) {
+  require @ending is none
+
+  @ending = :called_off
+}
+
+// What anyone could see a mat do. How much it made stays secret, and so does how much escaped,
+// which would tell it how much iron it had.
+pub data Sighting { hint: Hint?, fizzed: Bool }
+
+// All that one mat is shown during play.
+pub data View {
+  sea: Sea,
+  seat: Seat,
+  days_played: Int,
+  iron: List<Size?>,
+  soaked: Size,
+  was_refilled: Bool,
+  yesterday: List<Sighting>,  // empty on the first day
+}
+
+pub fn Game.view(self, seat: Seat) -> View {
+  require seat < @bays.size
+
+  // A mat sees everyone's iron except its own.
+  claim result.iron.size == @bays.size
+  claim every other, iron in result.iron {
+    if other == seat { iron is none } else { iron == @bays[other].iron }
+  }
+
+  View {
+    sea: @sea,
+    seat,
+    days_played: @layers.size,
+    iron: List.filled_by(@bays.size, other => if other == seat { none } else { @bays[other].iron }),
+    soaked: @bays[seat].soaked,
+    was_refilled: @bays[seat].was_refilled,
+    yesterday: match @layers.last() {
+      some(layer) =>
+        layer.bands.map(band => Sighting { hint: band.plan.hint, fizzed: band.fizzed() })
+      none => []
+    },
+  }
+}
+
+// The whole truth about a sea.
+pub data Record { sea: Sea, ending: Ending, layers: List<Layer>, iron_left: List<Size> }
+
+pub fn Game.record(self) -> Record? {
+  claim (result is none) == (@ending is none)
+  claim if result is some(record) { record.layers == @layers and @ending == record.ending }
+
+  Record { sea: @sea, ending: try @ending, layers: @layers, iron_left: @bays.map(bay => bay.iron) }
+}
