@@ -1,0 +1,81 @@
+// What a player reads during play. It's all worked out from their View, so it can't give away
+// their iron.
+import ./command { max_name_size }
+import ./day { max_oxygen }
+import ./game { View, least_belch, most_belch }
+import ./prose { bubbles, listed }
+import ./sea { Sea }
+
+pub fn arrival(sea: Sea) -> Text {
+  """
+
+    === Sea {sea.number()}: {sea.title} ===
+    Each bay holds {sea.least_iron} to {sea.most_iron} iron. You have {sea.days} days to bubble over together.
+
+    """
+}
+
+pub fn morning(view: View, names: [Text]) -> Text {
+  today = view.days_played + 1
+  last_chance = if today == view.sea.days { ", the last" } else { "" }
+  var text = "\n--- Day {today} of {view.sea.days}{last_chance} ---\n"
+  for seat, iron in view.iron {
+    gauge = match iron {
+      some(amount) => "{"{amount}".pad_start(2)} {"#".repeat(amount)}".trim_end()
+      none => "?? {own_bay(view)}"
+    }
+
+    text.add("  {names[seat].pad_end(max_name_size)} {gauge}\n")
+  }
+
+  friend = names[(view.seat + 1) % names.size]
+  text + "Make 0 to {max_oxygen} oxygen, as in: make 4, or with a hint: make 4 send {friend} 2\n"
+}
+
+// This only does the sums that the player could do on paper.
+fn own_bay(view: View) -> Text {
+  source = if view.was_refilled {
+    "was refilled with {least_belch} to {most_belch}"
+  } else {
+    "began with {view.sea.least_iron} to {view.sea.most_iron}"
+  }
+
+  "(your bay {source}, and has swallowed {view.soaked} since)"
+}
+
+pub fn dusk(view: View, names: [Text]) -> Text {
+  var text = "\nDusk falls on day {view.days_played}.\n"
+  for seat, sighting in view.yesterday {
+    hint = sighting.hint else continue
+    sender = if seat == view.seat { "You send" } else { "{names[seat]} sends" }
+    receiver = if hint.to == view.seat { "YOU" } else { names[hint.to] }
+    text.add(
+      "  {"o".repeat(hint.bubbles).pad_end(3)} {sender} {receiver} {bubbles(hint.bubbles)}.\n"
+    )
+  }
+
+  if view.yesterday.all(sighting => sighting.hint is none) { text.add("  Nobody says a bubble.\n") }
+
+  text + fizzing(view, names)
+}
+
+fn fizzing(view: View, names: [Text]) -> Text {
+  var fizzers = List<Text>()
+  for seat, sighting in view.yesterday {
+    if sighting.fizzed {
+      fizzers.push(if seat == view.seat { "YOU" } else { names[seat] })
+    }
+  }
+
+  if fizzers.is_empty() { return "" }
+  if fizzers.size == names.size { return "  Every bay bubbles over at once!\n" }
+
+  (company, bays) = if fizzers.size == 1 {
+    ("alone", "that bay")
+  } else {
+    ("without the rest", "each of those bays")
+  }
+
+  "  Pffft! {listed(fizzers)} fizzed {company}.\n"
+    + "  The volcano gulps it down, and belches {least_belch} to {most_belch} fresh iron into {bays}.\n"
+}
