@@ -1,0 +1,18 @@
+test "the day ends only once everyone has chosen, with each mat's latest plan" {
+  var round = Round.deal(:shallows, 2)
+  before = round.game.view(1).iron[0] else panic("a friend's iron is shown")
+  round.choose(0, Plan { made: 5 })
+  round.choose(0, Plan { made: 2 })
+  expect not round.end_day()
+
+  round.choose(1, Plan { made: 0 })
+  expect round.end_day()
+  expect round.game.view(1).iron[0] == before - 2
+  expect round.plan_of(0) is none and round.plan_of(1) is none
+}
+
+test "a bay may be dealt any iron in its sea's range, whatever the others hold" {
+  var deals = Set<List<Size?>>()
+  for _ in 0..3000 { deals.add(Round.deal(:shallows, 3).game.view(0).iron) }
+  expect deals.size == 9 * 9
+}
