@@ -1,4 +1,6 @@
 // Turns a line that a player typed into a command.
+import ./day { Bubbles, Oxygen, max_oxygen }
+import ./sea { Sea }
 
 pub const max_name_size = 10  // A name has to fit under its column of rock.
 const max_party_name_size = 32
@@ -16,7 +18,13 @@ fn is_party_name(text: Str) -> Bool {
     and text.bytes.all(byte => byte is 'a'..='z' | '0'..='9' | '-')
 }
 
-pub type Command = blank | help | quit | join(party: PartyName, name: Name)
+pub type Command = blank | help | quit | join(party: PartyName, name: Name) | act(Action)
+
+// What a player can do once they're at a party.
+pub type Action = look | start(Sea?) | stop | make(Oxygen, Gift?)
+
+// A hint as it's typed. It's never more than the oxygen that's made with it.
+pub data Gift { friend: Name, bubbles: Bubbles }
 
 // The advice never quotes the line, which could hold anything.
 pub data Misread { advice: Text }
@@ -29,6 +37,16 @@ pub fn parse(line: [u8]) -> Command fails Misread {
     ["quit"] => :quit
     ["join", party, name] => :join(parse_party_name(party), parse_name(name))
     ["join", ..] => fail Misread { advice: "Name a party and yourself, as in: join tidepool ann" }
+    ["look"] => :act(:look)
+    ["start"] => :act(:start(none))
+    ["start", number] => :act(:start(parse_sea(number)))
+    ["stop"] => :act(:stop)
+    ["make", made] => :act(:make(parse_oxygen(made), none))
+    ["make", made, "send", friend, bubbles] | ["make", made, "send", bubbles, "to", friend] =>
+      :act(parse_plan_with_hint(made, friend, bubbles))
+    ["make", ..] | ["send", ..] => fail Misread {
+      advice: "Put your whole day on one line, as in: make 4, or: make 4 send bob 2",
+    }
     else => fail Misread { advice: "Mats have no words, only bubbles. Type help for the commands." }
   }
 }
@@ -41,4 +59,29 @@ fn parse_party_name(word: Str) -> PartyName fails Misread {
   PartyName.of(word) else fail Misread {
     advice: "A party's name is 1 to {max_party_name_size} letters, digits or dashes.",
   }
+}
+
+fn parse_sea(word: Str) -> Sea fails Misread {
+  if word.to_int() is some(number) and Sea.numbered(number) is some(found) { return found }
+  fail Misread { advice: "The seas are numbered from 1 to {Sea.all.size}." }
+}
+
+fn parse_oxygen(word: Str) -> Oxygen fails Misread {
+  if word.to_int() is some(number) and Oxygen.of(number) is some(oxygen) { return oxygen }
+  fail Misread { advice: "A day's sunlight makes 0 to {max_oxygen} oxygen." }
+}
+
+fn parse_bubbles(word: Str) -> Bubbles fails Misread {
+  if word.to_int() is some(number) and Bubbles.of(number) is some(bubbles) { return bubbles }
+  fail Misread { advice: "A hint is 1, 2 or 3 bubbles, as in: make 4 send bob 2" }
+}
+
+fn parse_plan_with_hint(made_word: Str, friend: Str, bubbles_word: Str) -> Action fails Misread {
+  made = parse_oxygen(made_word)
+  bubbles = parse_bubbles(bubbles_word)
+  if bubbles > made {
+    fail Misread { advice: "A hint comes out of what you make, so make at least {bubbles}." }
+  }
+
+  :make(made, Gift { friend: parse_name(friend), bubbles })
 }

@@ -72,6 +72,108 @@ test "nonsense gets advice, and reaches nobody else" with scenarios {
   })
 }
 
+// Reads a friend's iron off the latest morning in `text`.
+fn iron_shown(text: Str, name: Str) -> Int? {
+  row = try text.lines().last_where(line => line.starts_with("  {name}  "))
+  (try row.words().get(1)).to_int()
+}
+
+// Plays a sea that has just been started to its last day, and wins. Like friends who shout across
+// the room, the players are told their own iron. Returns what each is sent on the last day.
+fn win_by_cheating(names: [Text], days: Int) -> List<Text> {
+  for _ in 1..days {
+    for seat, name in names {
+      iron = iron_shown(send(names[(seat + 1) % names.size], "look"), name) else panic("not shown")
+      _ = send(name, "make {min(iron, 5)}")
+    }
+  }
+
+  for name in names { _ = receive(name) }
+  replies = names.map(name => send(name, "make 5"))
+  List.filled_by(names.size, seat => replies[seat] + receive(names[seat]))
+}
+
+test "a party of any size wins a sea, and moves on to the next" with scenarios {
+  with_server(() => {
+    names = five_names[..each(2..=5)]
+    gather("pool", names)
+    expect send("ann", "start").contains("Sea 1: The Warm Shallows")
+    for ending in win_by_cheating(names, 5) { expect ending.contains("SURPRISE!") }
+    expect send("bob", "start").contains("Sea 2: The Rusty Lagoon")
+  })
+}
+
+test "a party that runs out of days tries the same sea again" with scenarios {
+  with_server(() => {
+    gather("pool", ["ann", "bob"])
+    _ = send("ann", "start 2")
+    for day in 1..=6 {
+      _ = send("ann", "make 0")
+      expect send("bob", "make 0").contains("The days have run out") == (day == 6)
+    }
+
+    expect send("bob", "start").contains("Sea 2: The Rusty Lagoon")
+  })
+}
+
+test "a plan is secret until dusk, and then its hint rusts the friend's iron" with scenarios {
+  with_server(() => {
+    gather("pool", ["ann", "bob"])
+    before = iron_shown(send("ann", "start"), "bob") else panic("not shown")
+    expect iron_shown(receive("bob"), "bob") is none
+
+    expect send("ann", "make 5") == "You will make 5 oxygen. Waiting for bob.\n"
+    _ = send("ann", "make 4 send bob 3")
+    expect receive("bob") == "ann has chosen.\n"
+    expect send("bob", "make 1").contains("ann sends YOU 3 bubbles.")
+    expect iron_shown(receive("ann"), "bob") == before - 4
+  })
+}
+
+test "players who choose at once end the day once" with scenarios {
+  with_server(() => {
+    gather("pool", five_names)
+    _ = send("ann", "start")
+    replies = simulate(only: [], () => tasks.map(five_names, name => send(name, "make 1")))
+    for seat, name in five_names {
+      text = replies[seat] + receive(name)
+      expect text.count("Dusk falls") == 1 and text.count("Day 2 of 5") == 1
+      expect text.contains("has swallowed 1 since")
+    }
+  })
+}
+
+test "commands that don't fit the moment are refused" with scenarios {
+  with_server(() => {
+    expect send("ann", "start").ends_with("First join a party, as in: join tidepool ann\n")
+    gather("pool", ["ann"])
+    expect send("ann", "start") == "One mat is no party. Wait for a friend.\n"
+    gather("pool", ["bob"])
+    expect send("bob", each("make 1", "stop")) == "No sea has begun. Type start to begin one.\n"
+
+    _ = send("bob", "start")
+    expect send("bob", "start") == "You're already at sea.\n"
+    expect send("bob", "make 3 send bob 1") == "A hint is for a friend, and not for yourself.\n"
+    expect send("bob", "make 3 send cy 1") == "There's no cy here. Here: ann, bob.\n"
+    expect send("spy", "join pool spy").contains("That party is out at sea.")
+  })
+}
+
+test "a sea is called off when a player vanishes or stops it, and the rest play on" with scenarios {
+  with_server(() => {
+    gather("pool", ["ann", "bob", "cy"])
+    _ = send("ann", "start")
+    _ = send("ann", "make 3 send cy 2")
+    close("bob")
+    wait(1s)
+    expect receive("cy").contains("bob has gone, so this sea is called off.")
+
+    expect send("cy", "start").contains("Day 1 of 5")
+    expect send("cy", "make 1") == "You will make 1 oxygen. Waiting for ann.\n"
+    expect send("ann", "stop").contains("ann wants to stop, so this sea is called off.")
+  })
+}
+
 test "a player may wait for hours at a party, but not at the door" with scenarios {
   with_server(() => {
     gather("pool", ["ann"])

@@ -1,6 +1,11 @@
-// One party: who is at it, and what each of them has yet to be told.
-import ./command { Name }
-import ./day { max_mats }
+// One party: who is at it, the sea that they're playing, and what each of them has yet to be told.
+import ./command { Action, Gift, Name }
+import ./day { Hint, Oxygen, Plan, Seat, max_mats, min_mats }
+import ./game { Record }
+import ./prose { bubbles, listed }
+import ./round { Round }
+import ./screen
+import ./sea { Sea }
 
 const max_outbox_size = 64 << 10  // A player who falls further behind than this is disconnected.
 
@@ -9,7 +14,9 @@ pub data Outbox { text: Text = "", is_last: Bool = false }
 
 type Guest { name: Name, outbox: Outbox = Outbox {} }
 
-pub type Party { guests: List<Guest> = [] }
+// A guest's place in the list is their seat. Nobody joins during a round, and one who leaves calls
+// it off, so no seat ever changes hands. If one did, its new mat might have seen its iron.
+pub type Party { guests: List<Guest> = [], round: Round? = none, next_sea: Sea = :shallows }
   claim @guests.size <= max_mats
 
 // Why a command did nothing, in words for the player who typed it.
@@ -20,6 +27,10 @@ pub fn Party.new() -> Party { Party {} }
 pub fn Party.is_empty(self) -> Bool { @guests.is_empty() }
 
 pub fn Party.join(edit self, name: Name) fails Refusal {
+  if @round is not none {
+    fail Refusal { reason: "That party is out at sea. Try again when they've finished it." }
+  }
+
   if @guests.size >= max_mats {
     fail Refusal { reason: "That party already has {max_mats} mats." }
   }
@@ -30,11 +41,124 @@ pub fn Party.join(edit self, name: Name) fails Refusal {
 
   @guests.push(Guest { name })
   @tell_everyone("{name} drifts in. {@roll_call()}\n")
+  @tell(@seat_of(name), "When everyone is here, type start. Type look to see the seas.\n")
 }
 
 pub fn Party.leave(edit self, name: Name) {
+  if @round is not none { @call_off("{name} has gone") }
   _ = @guests.remove(@seat_of(name))
   @tell_everyone("{name} drifts away. {@roll_call()}\n")
+}
+
+pub fn Party.act(edit self, name: Name, action: Action) fails Refusal {
+  seat = @seat_of(name)
+  match action {
+    :look => @tell(seat, @look(seat))
+    :start(chosen) => @start(chosen else @next_sea)
+    :stop => {
+      if @round is none { fail not_at_sea() }
+      @call_off("{name} wants to stop")
+    }
+    :make(made, gift) => @choose(seat, Plan { made, hint: @address(seat, gift) })
+  }
+}
+
+fn not_at_sea() -> Refusal {
+  Refusal { reason: "No sea has begun. Type start to begin one." }
+}
+
+fn Party.look(self, seat: Seat) -> Text {
+  playing = @round else return "{@roll_call()}\n{screen.chart(@next_sea)}"
+  screen.morning(playing.game.view(seat), @names()) + @progress(playing, seat)
+}
+
+// Tells a player of their own plan, and who has yet to choose one.
+fn Party.progress(self, playing: Round, seat: Seat) -> Text {
+  plan = playing.plan_of(seat) else return ""
+  hint = match plan.hint {
+    some(sent) => ", and send {bubbles(sent.bubbles)} of it to {@guests[sent.to].name}"
+    none => ""
+  }
+
+  var undecided = List<Text>()
+  for other, guest in @guests {
+    if playing.plan_of(other) is none { undecided.push(guest.name) }
+  }
+
+  waiting = if undecided.is_empty() { "" } else { " Waiting for {listed(undecided)}." }
+  "You will make {plan.made} oxygen{hint}.{waiting}\n"
+}
+
+fn Party.start(edit self, chosen: Sea) fails Refusal {
+  if @round is not none { fail Refusal { reason: "You're already at sea." } }
+  if @guests.size < min_mats {
+    fail Refusal { reason: "One mat is no party. Wait for a friend." }
+  }
+
+  dealt = Round.deal(chosen, @guests.size)
+  @tell_everyone(screen.arrival(chosen))
+  @show_morning(dealt)
+  @round = dealt
+}
+
+fn Party.address(self, sender: Seat, gift: Gift?) -> Hint? fails Refusal {
+  Gift { friend, bubbles: count } = try gift
+  to = @find(friend) else fail Refusal { reason: "There's no {friend} here. {@roll_call()}" }
+  if to == sender {
+    fail Refusal { reason: "A hint is for a friend, and not for yourself." }
+  }
+
+  Hint { to, bubbles: count }
+}
+
+fn Party.choose(edit self, seat: Seat, plan: Plan) fails Refusal {
+  var playing = @round.take() else fail not_at_sea()
+  is_first_choice = playing.plan_of(seat) is none
+  playing.choose(seat, plan)
+  @tell(seat, @progress(playing, seat))
+
+  if playing.end_day() { return @begin_night(playing) }
+
+  // A change of mind isn't announced, or players could signal by repeating it.
+  if is_first_choice {
+    for other in 0..@guests.size {
+      if other != seat { @tell(other, "{@guests[seat].name} has chosen.\n") }
+    }
+  }
+
+  @round = playing
+}
+
+fn Party.begin_night(edit self, take playing: Round) {
+  names = @names()
+  for seat in 0..names.size { @tell(seat, screen.dusk(playing.game.view(seat), names)) }
+  if playing.game.record() is some(record) { return @finish(record) }
+
+  @show_morning(playing)
+  @round = playing
+}
+
+fn Party.show_morning(edit self, playing: Round) {
+  names = @names()
+  for seat in 0..names.size { @tell(seat, screen.morning(playing.game.view(seat), names)) }
+}
+
+fn Party.call_off(edit self, why: Str) {
+  var playing = @round.take() else panic("only a sea that has begun is called off")
+  playing.call_off()
+  @tell_everyone("\n{why}, so this sea is called off.\n")
+  @finish(playing.game.record() else panic("a sea that's called off has a record"))
+}
+
+fn Party.finish(edit self, record: Record) {
+  @next_sea = if record.ending is :won { record.sea.next() else :shallows } else { record.sea }
+  @tell_everyone(match record.ending {
+    :won => "\nSURPRISE! You win.\n"
+    :out_of_days => "\nThe days have run out, and the planet never suspected a thing.\n"
+    :called_off => ""
+  })
+
+  @tell_everyone("\nType start for sea {@next_sea.number()}, {@next_sea.title}.\n")
 }
 
 pub fn Party.has_news_for(self, name: Name) -> Bool { @guests[@seat_of(name)].outbox.text != "" }
@@ -53,6 +177,8 @@ fn Party.find(self, name: Name) -> Int? { @guests.find_where(guest => guest.name
 fn Party.seat_of(self, name: Name) -> Int {
   @find(name) else panic("a player stays in the party until their connection leaves it")
 }
+
+fn Party.tell(edit self, seat: Seat, text: Str) { @guests[seat].outbox.add(text) }
 
 fn Party.tell_everyone(edit self, text: Str) {
   for edit guest in @guests { guest.outbox.add(text) }

@@ -6,6 +6,16 @@ import ./game { View, least_belch, most_belch }
 import ./prose { bubbles, listed }
 import ./sea { Sea }
 
+pub fn chart(next: Sea) -> Text {
+  var text = ""
+  for each in Sea.all {
+    text.add("  {each.number()}  {each.title.pad_end(22)} {each.days} days, ")
+    text.add("{each.least_iron} to {each.most_iron} iron\n")
+  }
+
+  text + "Type start for sea {next.number()}, or start and a number for another.\n"
+}
+
 pub fn arrival(sea: Sea) -> Text {
   """
 

@@ -2,7 +2,7 @@
 // state stays as it was and the other connections carry on.
 import shared_state { SharedState, Table, Tx, Visitor }
 import tasks
-import ./command { Name, PartyName }
+import ./command { Action, Name, PartyName }
 import ./party { Outbox, Party, Refusal }
 
 const party_changed = tasks.Notify.new()
@@ -37,6 +37,13 @@ fn leave(party_name: PartyName, name: Name) {
 }
 
 fn news_of(party_name: PartyName) -> tasks.Notify { party_changed.derive_from_text(party_name) }
+
+pub fn Membership.act(self, action: Action) fails Refusal {
+  shared_state.change(Shared, (state, tx) => {
+    state.parties.at_to_edit(@party_name).act(@name, action)
+    tx.wake_all(@news())
+  })
+}
 
 // Woken whenever there may be something new in this player's outbox.
 pub fn Membership.news(self) -> tasks.Notify { news_of(@party_name) }

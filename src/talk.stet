@@ -27,8 +27,28 @@ const welcome = """
   """
 
 const help = """
+  HOW TO PLAY
+    Each mat has a bay of dissolved iron. One bubble of oxygen rusts one iron,
+    and a bay fizzes when it gets more oxygen than it has iron left.
+    You all win if every bay fizzes on the same day, before the days run out.
+    You can see everyone's iron except your own.
+
+    Each morning you secretly make 0 to 5 oxygen. You may send 1, 2 or 3 bubbles
+    of it to one friend. That's your only way to speak, and it rusts their iron.
+    The rest lands in your own bay. At dusk it all happens at once.
+
+    Fizz without the others and the volcano gulps your oxygen down, and belches
+    3 to 9 fresh iron into your bay.
+
+    A tip: more bubbles might mean more iron, and the last day suits a party.
+
   COMMANDS
     join PARTY YOURNAME  meet your friends, who type the same PARTY
+    start, or start 2    begin the next sea, or the one with that number
+    make 4               make 4 oxygen today (you may change it until dusk)
+    make 4 send bob 2    the same, but 2 of those bubbles go to bob
+    look                 see the bays again, or the seas that you could play
+    stop                 call off this sea, for everyone
     quit                 drift away
 
   """
@@ -57,6 +77,7 @@ fn wait_to_join(edit connection: listener.Connection) -> Membership? {
       :blank => {}
       :help => connection.send(help)
       :quit => return none
+      :act(_) => connection.send("First join a party, as in: join tidepool ann\n")
       :join(party_name, name) => {
         return state.join(party_name, name) catch Refusal(refusal) {
           connection.send("{refusal.reason}\n")
@@ -88,6 +109,9 @@ fn attend(edit connection: listener.Connection, membership: Membership) {
       :help => connection.send(help)
       :quit => return connection.send(farewell)
       :join(_, _) => connection.send("You are already at a party.\n")
+      :act(action) => membership.act(action) catch Refusal(refusal) {
+        connection.send("{refusal.reason}\n")
+      }
     }
   }
 }
