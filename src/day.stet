@@ -16,6 +16,30 @@ pub data Plan { made: Oxygen, hint: Hint? = none } where size_of(hint) <= made
 
 pub fn size_of(hint: Hint?) -> Int { hint?.bubbles else 0 }
 
+pub type Strength = Int where 0 <= it < max_hint
+
+// The bays form a ring, in the order of their seats. A current carries up to `strength` bubbles of
+// each hint one bay farther around it.
+pub data Current { strength: Strength = 0, is_reversed: Bool = false }
+
+pub fn Current.carried(self, hint: Hint) -> Int {
+  // Every hint changes the thing that it's hinting at, so at least one bubble stays.
+  claim 0 <= result < hint.bubbles
+
+  min(@strength, hint.bubbles - 1)
+}
+
+pub fn Current.downstream(self, bay: Int, mats: Int) -> Int {
+  require 0 <= bay < mats
+  claim 0 <= result < mats
+
+  if @is_reversed {
+    if bay == 0 { mats - 1 } else { bay - 1 }
+  } else {
+    if bay == mats - 1 { 0 } else { bay + 1 }
+  }
+}
+
 // What happened in one bay on one day.
 pub data Band {
   iron: Size,  // in the morning
@@ -46,47 +70,57 @@ pub spec fn are_valid(plans: [Plan], mats: Int) -> Bool {
 }
 
 // How much of what the mat at `seat` makes ends up in `bay`.
-pub spec fn share(plan: Plan, seat: Int, bay: Int) -> Int {
+pub spec fn share(plan: Plan, current: Current, mats: Int, seat: Int, bay: Int) -> Int {
   kept = if bay == seat { plan.made - size_of(plan.hint) } else { 0 }
-  kept + if plan.hint is some(hint) and hint.to == bay { hint.bubbles } else { 0 }
+  hint = plan.hint else return kept
+  carried = min(current.strength, hint.bubbles - 1)
+  step = if current.is_reversed { -1 } else { 1 }
+  is_next = bay == hint.to + step or bay == hint.to + step - step * mats
+  kept
+    + (if bay == hint.to { hint.bubbles - carried } else { 0 })
+    + if is_next { carried } else { 0 }
 }
 
 // How much ends up in `bay` from the mats in the first `count` seats.
-pub spec fn inflow(plans: [Plan], count: Int, bay: Int) -> Int {
+pub spec fn inflow(plans: [Plan], current: Current, count: Int, bay: Int) -> Int {
   if count <= 0 or count > plans.size { return 0 }
-  inflow(plans, count - 1, bay) + share(plans[count - 1], count - 1, bay)
+  inflow(plans, current, count - 1, bay)
+    + share(plans[count - 1], current, plans.size, count - 1, bay)
 }
 
 // Returns the oxygen that lands in each bay. That never depends on anyone's iron.
-fn spread(plans: [Plan]) -> List<Size> {
+fn spread(plans: [Plan], current: Current) -> List<Size> {
   proved require are_valid(plans, plans.size)
   claim result.size == plans.size
   claim result.sum() == plans.sum(plan => plan.made)
-  claim every bay, oxygen in result { oxygen == inflow(plans, plans.size, bay) }
+  claim every bay, oxygen in result { oxygen == inflow(plans, current, plans.size, bay) }
 
   var landed: List<Size> = List.filled(plans.size, 0)
   for seat, plan in plans {
     invariant landed.size == plans.size
     invariant landed.sum() == plans[..seat].sum(each => each.made)
-    invariant every bay, oxygen in landed { oxygen == inflow(plans, seat, bay) }
+    invariant every bay, oxygen in landed { oxygen == inflow(plans, current, seat, bay) }
 
     landed[seat] += plan.made - size_of(plan.hint)
-    if plan.hint is some(hint) { landed[hint.to] += hint.bubbles }
+    hint = plan.hint else continue
+    carried = current.carried(hint)
+    landed[hint.to] += hint.bubbles - carried
+    landed[current.downstream(hint.to, plans.size)] += carried
   }
 
   landed
 }
 
-pub fn settle(iron: [Size], plans: [Plan]) -> Layer {
+pub fn settle(iron: [Size], plans: [Plan], current: Current) -> Layer {
   proved require are_valid(plans, iron.size)
   claim result.bands.size == iron.size
   claim every bay, band in result.bands {
     band.iron == iron[bay]
       and band.plan == plans[bay]
-      and band.rusted + band.escaped == inflow(plans, plans.size, bay)
+      and band.rusted + band.escaped == inflow(plans, current, plans.size, bay)
   }
 
-  landed = spread(plans)
+  landed = spread(plans, current)
   var bands = List<Band>()
   for bay, oxygen in landed {
     invariant bands.size == bay

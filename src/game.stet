@@ -65,7 +65,7 @@ pub fn Game.dusk(edit self, plans: [Plan], belches: [Belch]) {
   // Play goes on until the mats win or have had all their days.
   claim (@ending is none) == (@ending != :won and @layers.size < @sea.days)
 
-  layer = day.settle(@bays.map(bay => bay.iron), plans)
+  layer = day.settle(@bays.map(bay => bay.iron), plans, @sea.current_on(@layers.size + 1))
   has_won = layer.fizzed_together()
   for seat, band in layer.bands {
     edit bay = @bays[seat]

@@ -48,3 +48,14 @@ test "a sea that's called off has a record of the days so far" {
   game.call_off()
   expect game.record() is some(Record { ending: :called_off, layers: [_], iron_left: [9, 22], .. })
 }
+
+test "the ocean's tide turns each day" {
+  var game = Game.new(:ocean, [20, 20, 20, 20])
+  rest = Plan { made: 0 }
+  plans = [rest, rest, Plan { made: 3, hint: Hint { to: 0, bubbles: 3 } }, rest]
+  game.dusk(plans, [3, 3, 3, 3])
+  expect game.view(2).iron == [19, 18, none, 20]
+
+  game.dusk(plans, [3, 3, 3, 3])
+  expect game.view(2).iron == [18, 18, none, 18]
+}

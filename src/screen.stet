@@ -1,7 +1,7 @@
 // What a player reads during play. It's all worked out from their View, so it can't give away
 // their iron.
 import ./command { max_name_size }
-import ./day { max_oxygen }
+import ./day { Current, max_oxygen }
 import ./game { View, least_belch, most_belch }
 import ./prose { bubbles, listed }
 import ./sea { Sea }
@@ -10,19 +10,33 @@ pub fn chart(next: Sea) -> Text {
   var text = ""
   for each in Sea.all {
     text.add("  {each.number()}  {each.title.pad_end(22)} {each.days} days, ")
-    text.add("{each.least_iron} to {each.most_iron} iron\n")
+    text.add("{each.least_iron} to {each.most_iron} iron, {waters(each)}\n")
   }
 
   text + "Type start for sea {next.number()}, or start and a number for another.\n"
 }
 
+fn waters(sea: Sea) -> Str {
+  if sea.is_tidal { return "a turning tide" }
+  match sea.drift {
+    0 => "still water"
+    1 => "a gentle current"
+    else => "a strong current"
+  }
+}
+
 pub fn arrival(sea: Sea) -> Text {
-  """
+  heading = """
 
     === Sea {sea.number()}: {sea.title} ===
     Each bay holds {sea.least_iron} to {sea.most_iron} iron. You have {sea.days} days to bubble over together.
 
     """
+
+  if sea.drift == 0 { return heading }
+  heading
+    + "This sea has {waters(sea)}, which carries up to {bubbles(sea.drift)} of each hint\n"
+    + "on to the next bay. One bubble always stays where it was sent.\n"
 }
 
 pub fn morning(view: View, names: [Text]) -> Text {
@@ -38,8 +52,26 @@ pub fn morning(view: View, names: [Text]) -> Text {
     text.add("  {names[seat].pad_end(max_name_size)} {gauge}\n")
   }
 
+  current = view.sea.current_on(today)
+  if current.strength > 0 { text.add("The current runs {course(current, names)}.\n") }
+
   friend = names[(view.seat + 1) % names.size]
   text + "Make 0 to {max_oxygen} oxygen, as in: make 4, or with a hint: make 4 send {friend} 2\n"
+}
+
+fn course(current: Current, names: [Text]) -> Text {
+  var text = copy names[0], bay = 0
+  for _ in names {
+    bay = current.downstream(bay, names.size)
+    text.add(" > {names[bay]}")
+  }
+
+  text
+}
+
+// Names a mat from the viewer's side.
+fn called(view: View, names: [Text], seat: Int) -> Text {
+  if seat == view.seat { "YOU" } else { names[seat] }
 }
 
 // This only does the sums that the player could do on paper.
@@ -55,13 +87,16 @@ fn own_bay(view: View) -> Text {
 
 pub fn dusk(view: View, names: [Text]) -> Text {
   var text = "\nDusk falls on day {view.days_played}.\n"
+  current = view.sea.current_on(view.days_played)
   for seat, sighting in view.yesterday {
     hint = sighting.hint else continue
     sender = if seat == view.seat { "You send" } else { "{names[seat]} sends" }
-    receiver = if hint.to == view.seat { "YOU" } else { names[hint.to] }
-    text.add(
-      "  {"o".repeat(hint.bubbles).pad_end(3)} {sender} {receiver} {bubbles(hint.bubbles)}.\n"
-    )
+    receiver = called(view, names, hint.to)
+    text.add("  {"o".repeat(hint.bubbles).pad_end(3)} {sender} {receiver} {bubbles(hint.bubbles)}.")
+
+    carried = current.carried(hint)
+    onward = called(view, names, current.downstream(hint.to, names.size))
+    text.add(if carried > 0 { " The current takes {carried} on to {onward}.\n" } else { "\n" })
   }
 
   if view.yesterday.all(sighting => sighting.hint is none) { text.add("  Nobody says a bubble.\n") }
@@ -72,9 +107,7 @@ pub fn dusk(view: View, names: [Text]) -> Text {
 fn fizzing(view: View, names: [Text]) -> Text {
   var fizzers = List<Text>()
   for seat, sighting in view.yesterday {
-    if sighting.fizzed {
-      fizzers.push(if seat == view.seat { "YOU" } else { names[seat] })
-    }
+    if sighting.fizzed { fizzers.push(called(view, names, seat)) }
   }
 
   if fizzers.is_empty() { return "" }

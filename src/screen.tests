@@ -39,3 +39,14 @@ test "dusk tells each player of the hints and the fizzing, from their side" {
     .contains("?? (your bay was refilled with 3 to 9, and has swallowed 0")
   expect morning(played.view(1), names).contains("ann         8 ########\n")
 }
+
+test "players are told which way the current runs, and what it took" {
+  var played = Game.new(:ocean, [20, 20, 20])
+  expect morning(played.view(0), names).contains("The current runs ann > bob > cy > ann.\n")
+
+  gift = Plan { made: 3, hint: Hint { to: 2, bubbles: 3 } }
+  played.dusk([Plan { made: 0 }, gift, Plan { made: 0 }], [3, 3, 3])
+  expect dusk(played.view(0), names).contains("cy 3 bubbles. The current takes 2 on to YOU.\n")
+  expect morning(played.view(0), names).contains("The current runs ann > cy > bob > ann.\n")
+  expect morning(played.view(0), names).contains("has swallowed 2 since")
+}
