@@ -1,6 +1,6 @@
 // One sea, from the deal to its ending. The iron is private to this module, which gives it out in
 // two ways: a View, which leaves out the viewer's own, and the Record, once play is over.
-import ./day { Hint, Layer, Plan, Seat, are_valid, max_mats, min_mats }
+import ./day { Hint, Layer, Plan, Seat, are_valid, inflow, max_mats, min_mats }
 import ./sea { Sea }
 
 pub const least_belch = 3
@@ -21,6 +21,7 @@ pub type Game {
   layers: List<Layer> = [],
 }
   claim min_mats <= @bays.size <= max_mats
+  claim every layer in @layers { layer.bands.size == @bays.size }
   claim @layers.size <= @sea.days and if @ending is none { @layers.size < @sea.days }
   // The mats have won exactly when every bay fizzed on the last day that was played.
   claim (@ending == :won) == (@layers.last() is some(layer) and all_fizzed(layer))
@@ -32,6 +33,15 @@ pub spec fn all_fizzed(layer: Layer) -> Bool {
 pub spec fn is_deal(sea: Sea, iron: [Size]) -> Bool {
   min_mats <= iron.size <= max_mats
     and every amount in iron { sea.least_iron <= amount <= sea.most_iron }
+}
+
+// Proofs in other modules may read these. Code can't.
+pub spec fn Game.days_played(self) -> Int { @layers.size }
+pub spec fn Game.iron_at(self, seat: Int) -> Int { @bays.get(seat)?.iron else 0 }
+pub spec fn Game.soaked_at(self, seat: Int) -> Int { @bays.get(seat)?.soaked else 0 }
+
+pub spec fn Game.last_hint(self, seat: Int) -> Hint? {
+  (try (try @layers.last()).bands.get(seat)).plan.hint
 }
 
 pub fn Game.new(sea: Sea, iron: [Size]) -> Game {
@@ -51,7 +61,10 @@ pub fn Game.dusk(edit self, plans: [Plan], belches: [Belch]) {
   // The day is added to the record as it was played, and no earlier day changes.
   claim @layers.size == (old @layers).size + 1 and @layers[..@layers.size - 1] == old @layers
   claim every seat, band in @layers[@layers.size - 1].bands {
-    band.iron == (old @bays)[seat].iron and band.plan == plans[seat]
+    band.iron == (old @bays)[seat].iron
+      and band.plan == plans[seat]
+      and band.rusted + band.escaped
+        == inflow(plans, @sea.current_on(@layers.size), plans.size, seat)
   }
 
   // Iron only goes by rusting, and only comes by a belch after a fizz that didn't win.
@@ -60,6 +73,15 @@ pub fn Game.dusk(edit self, plans: [Plan], belches: [Belch]) {
       == band.iron
         - band.rusted
         + if band.escaped > 0 and @ending != :won { belches[seat] } else { 0 }
+  }
+
+  claim every seat, band in @layers[@layers.size - 1].bands {
+    @bays[seat].soaked
+      == if band.escaped > 0 and @ending != :won {
+        0
+      } else {
+        (old @bays)[seat].soaked + band.rusted + band.escaped
+      }
   }
 
   // Play goes on until the mats win or have had all their days.
