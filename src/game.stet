@@ -40,6 +40,10 @@ pub spec fn Game.days_played(self) -> Int { @layers.size }
 pub spec fn Game.iron_at(self, seat: Int) -> Int { @bays.get(seat)?.iron else 0 }
 pub spec fn Game.soaked_at(self, seat: Int) -> Int { @bays.get(seat)?.soaked else 0 }
 
+pub spec fn Game.has_fizzed(self, seat: Int) -> Bool {
+  @layers.last() is some(layer) and layer.bands.get(seat) is some(band) and band.escaped > 0
+}
+
 pub spec fn Game.last_hint(self, seat: Int) -> Hint? {
   (try (try @layers.last()).bands.get(seat)).plan.hint
 }
@@ -84,8 +88,14 @@ pub fn Game.dusk(edit self, plans: [Plan], belches: [Belch]) {
       }
   }
 
+  claim every seat, band in @layers[@layers.size - 1].bands {
+    @bays[seat].was_refilled
+      == ((old @bays)[seat].was_refilled or (band.escaped > 0 and @ending != :won))
+  }
+
   // Play goes on until the mats win or have had all their days.
   claim (@ending is none) == (@ending != :won and @layers.size < @sea.days)
+  claim @ending != :called_off
 
   layer = day.settle(@bays.map(bay => bay.iron), plans, @sea.current_on(@layers.size + 1))
   has_won = layer.fizzed_together()

@@ -1,3 +1,69 @@
+const names: List<Name> = ["ann", "bob", "cy"]
+
+// Gives the first numbers that it's asked for, and then always 0.
+type RiggedLuck { numbers: List<Int>, used: Size = 0 }
+
+RiggedLuck is Random {
+  fn below(edit self, n: Int) -> Int {
+    @used += 1
+    (@numbers.get(@used - 1) else 0).clamp(0, max(n - 1, 0))
+  }
+
+  fn bytes(edit self, n: Int) -> List<u8> { List.filled(n, 0) }
+}
+
+type Three = Int where 0 <= it < 3
+type Surplus = Int where 0 <= it <= 8
+data Turn { seat: Three, made: Oxygen, friend: Three, bubbles: day.Bubbles?, looks: Bool }
+
+// Plays the turns with bob's iron `surplus` above the sea's least, and returns what he's sent
+// after each, up to his first fizz or the end of the sea.
+fn sent_to_bob(sea: Sea, surplus: Surplus, turns: [Turn]) -> List<Text> {
+  with Random = RiggedLuck { numbers: [3, surplus, 6] } {
+    var party = Party.new()
+    for name in names { party.join(name) }
+    party.act("ann", :start(sea))
+
+    var sent: List<Text> = [party.take_outbox("bob").text]
+    for turn in turns {
+      gift = turn.bubbles.map(count => Gift { friend: names[turn.friend], bubbles: count })
+      made = max(turn.made, gift?.bubbles else 0)
+      party.act(names[turn.seat], if turn.looks { :look } else { :make(made, gift) }) catch _ {}
+
+      text = party.take_outbox("bob").text
+      has_fizzed = text.lines().any(line => line.contains("Pffft!") and line.contains("YOU"))
+      if has_fizzed or party.round is none { break }
+      sent.push(text)
+    }
+
+    sent
+  }
+}
+
+test "a player is sent the same bytes, whatever their own iron" (
+  sea: Sea,
+  surplus: Surplus,
+  turns: List<Turn>,
+) {
+  with_least = sent_to_bob(sea, 0, turns)
+  with_more = sent_to_bob(sea, surplus, turns)
+  expect with_least[0].contains("ann        13 #") and with_least[0].contains("cy         16 #")
+  for at in 0..min(with_least.size, with_more.size) { expect with_least[at] == with_more[at] }
+}
+
+test "that holds through a whole sea with hints and a tide" {
+  var turns = List<Turn>()
+  for _ in 0..8 {
+    for seat in 0..3 {
+      turns.push(Turn { seat, made: 0, friend: 0, bubbles: none, looks: true })
+      turns.push(Turn { seat, made: 1, friend: (seat + 1) % 3, bubbles: 1, looks: false })
+    }
+  }
+
+  expect sent_to_bob(:ocean, 0, turns).size == turns.size
+  expect sent_to_bob(:ocean, 0, turns) == sent_to_bob(:ocean, 8, turns)
+}
+
 test "a player who stops reading is cut off, and the others aren't" {
   var party = Party.new()
   party.join("ann")
