@@ -103,6 +103,18 @@ test "a party of any size wins a sea, and moves on to the next" with scenarios {
   })
 }
 
+test "everyone is shown the same rock, which begins with the iron that was dealt" with scenarios {
+  with_server(() => {
+    gather("pool", five_names)
+    dealt = iron_shown(send("ann", "start"), "bob") else panic("not shown")
+    rocks = win_by_cheating(five_names, 5).map(text => Text(text.cut_text("Two billion").1 else ""))
+    expect rocks.all(each_rock => each_rock == rocks[0])
+
+    bottom = rocks[0].lines().first_where(line => line.starts_with("  day 1")) else panic("no rock")
+    expect bottom.words().filter(word => word.contains(">"))[1] == "{dealt}>{dealt - 5}"
+  })
+}
+
 test "a party that runs out of days tries the same sea again" with scenarios {
   with_server(() => {
     gather("pool", ["ann", "bob"])

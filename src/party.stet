@@ -3,6 +3,7 @@ import ./command { Action, Gift, Name }
 import ./day { Hint, Oxygen, Plan, Seat, max_mats, min_mats }
 import ./game { Record }
 import ./prose { bubbles, listed }
+import ./rock
 import ./round { Round }
 import ./screen
 import ./sea { Sea }
@@ -158,6 +159,7 @@ fn Party.finish(edit self, record: Record) {
     :called_off => ""
   })
 
+  @tell_everyone(rock.retell(record, @names()))
   @tell_everyone("\nType start for sea {@next_sea.number()}, {@next_sea.title}.\n")
 }
 
