@@ -98,7 +98,10 @@ test "a party of any size wins a sea, and moves on to the next" with scenarios {
     names = five_names[..each(2..=5)]
     gather("pool", names)
     expect send("ann", "start").contains("Sea 1: The Warm Shallows")
-    for ending in win_by_cheating(names, 5) { expect ending.contains("SURPRISE!") }
+    for ending in win_by_cheating(names, 5) {
+      expect ending.contains("SURPRISE!") and ending.count("\"To") == names.size
+    }
+
     expect send("bob", "start").contains("Sea 2: The Rusty Lagoon")
   })
 }

@@ -1,6 +1,7 @@
 // One party: who is at it, the sea that they're playing, and what each of them has yet to be told.
 import ./command { Action, Gift, Name }
 import ./day { Hint, Oxygen, Plan, Seat, max_mats, min_mats }
+import ./festival
 import ./game { Record }
 import ./prose { bubbles, listed }
 import ./rock
@@ -154,7 +155,7 @@ fn Party.call_off(edit self, why: Str) {
 fn Party.finish(edit self, record: Record) {
   @next_sea = if record.ending is :won { record.sea.next() else :shallows } else { record.sea }
   @tell_everyone(match record.ending {
-    :won => "\nSURPRISE! You win.\n"
+    :won => festival.celebrate(record.sea, @names(), u64(Random.below(1 << 32)))
     :out_of_days => "\nThe days have run out, and the planet never suspected a thing.\n"
     :called_off => ""
   })
