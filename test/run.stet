@@ -1,8 +1,13 @@
-// A short check of the built server on real sockets. Tests of behavior and races go in
-// src/main.tests.
+// Has many full parties play the longest sea at once, on the built server and real sockets. Tests
+// of behavior and races go in src/main.tests.
 import exec
 import net
 import settings
+import tasks
+
+const parties = 30
+const days = 8
+const names: List<Text> = ["annabellaa", "bartholome", "cyanothece", "dorotheaaa", "edmundsson"]
 
 fn main() {
   program = Env.get("PROGRAM") else panic("PROGRAM isn't set")
@@ -12,11 +17,42 @@ fn main() {
     else panic("the server didn't start")
   if Exec.stream(server, :output)?.next() is none { panic("the server didn't start") }
 
-  client = net.connect("127.0.0.1", port)
-  client.add("join pool ann\n".bytes)
-  _ = read_until(client, "ann drifts in.")
+  _ = tasks.map_index(parties, number => play(port, "party-{number}"))
 
   if exec.stop(server, :term, 10s) is not :exited(0) { panic("the server didn't stop cleanly") }
+}
+
+// The players tell each other their iron, so they always win on the last day.
+fn play(port: net.Port, party: Str) {
+  var clients = List<net.Conn>()
+  for name in names {
+    client = net.connect("127.0.0.1", port)
+    client.add("join {party} {name}\n".bytes)
+    _ = read_until(client, "When everyone is here")
+    clients.push(client)
+  }
+
+  clients[0].add("start 5\n".bytes)
+  for day in 1..=days {
+    mornings = clients.map(client => read_until(client, "Make 0 to 5"))
+    for seat, name in names {
+      if iron_shown(mornings[seat], name) is not none { panic("{name} was shown their own iron") }
+      iron = iron_shown(mornings[(seat + 1) % names.size], name) else panic("no iron for {name}")
+      clients[seat].add("make {if day == days { 5 } else { min(iron, 5) }}\n".bytes)
+    }
+  }
+
+  for client in clients {
+    ending = read_until(client, "Type start for sea 1")
+    if not ending.contains("SURPRISE!") or not ending.contains("Every bubble is accounted for") {
+      panic("{party} had no festival, or no rock: {ending}")
+    }
+  }
+}
+
+fn iron_shown(morning: Str, name: Str) -> Int? {
+  row = morning.lines().last_where(line => line.starts_with("  {name} ")) else panic("no {name}")
+  (try row.words().get(1)).to_int()
 }
 
 fn read_until(client: net.Conn, marker: Str) -> Text {
