@@ -3,7 +3,8 @@
 ## Open questions
 - Does fizzing alone end the game? The spec only says that volcanic gases gulp it down. Here play
   goes on, and the volcano belches fresh iron into that bay. Without the fresh iron, its mat would
-  know that it had none, and everyone could win by making all that they can.
+  know that it had none, and everyone could win by making all that they can. The amount is from 3 to
+  the most that the sea deals, so that fizzing on purpose tells a mat little.
 - Does "every sea can be won" allow a lucky guess? Here it doesn't: every deal has to be winnable by
   mats who go only by what they're shown.
 - Is a hint extra oxygen? Here it comes out of what its sender makes that day.

@@ -4,10 +4,12 @@ import ./day { Hint, Layer, Plan, Seat, are_valid, inflow, max_mats, min_mats }
 import ./sea { Sea }
 
 pub const least_belch = 3
-pub const most_belch = 9
 
 // The fresh iron that the volcano leaves in a bay that fizzed without the others.
-pub type Belch = Int where least_belch <= it <= most_belch
+pub type Belch = Size where it >= least_belch
+
+// With a narrow range, fizzing on purpose would tell a mat its iron, and nobody would need hints.
+pub fn most_belch(sea: Sea) -> Int { sea.most_iron }
 
 pub type Ending = won | out_of_days | called_off
 

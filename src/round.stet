@@ -48,7 +48,7 @@ pub fn Round.end_day(edit self) -> Bool {
     invariant plans.size == seat and every done, chosen in plans { @plans[done] == chosen }
 
     plans.push(plan else return false)
-    belches.push(random_between(least_belch, most_belch))
+    belches.push(random_between(least_belch, most_belch(@game.sea)))
   }
 
   @game.dusk(plans, belches)

@@ -16,3 +16,19 @@ test "a bay may be dealt any iron in its sea's range, whatever the others hold" 
   for _ in 0..3000 { deals.add(Round.deal(:shallows, 3).game.view(0).iron) }
   expect deals.size == 9 * 9
 }
+
+test "a belch is anything from 3 to the most iron in its sea" {
+  var belches = Set<Size?>()
+  for _ in 0..2000 {
+    var round = Round.deal(:shallows, 2)
+    while not round.game.view(0).was_refilled {
+      round.choose(0, Plan { made: 5 })
+      round.choose(1, Plan { made: 0 })
+      expect round.end_day()
+    }
+
+    belches.add(round.game.view(1).iron[0])
+  }
+
+  expect belches == Set.of(List.filled_by(16, at => Size.of(3 + at)))
+}

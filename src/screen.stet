@@ -77,7 +77,7 @@ fn called(view: View, names: [Text], seat: Int) -> Text {
 // This only does the sums that the player could do on paper.
 fn own_bay(view: View) -> Text {
   source = if view.was_refilled {
-    "was refilled with {least_belch} to {most_belch}"
+    "was refilled with {least_belch} to {most_belch(view.sea)}"
   } else {
     "began with {view.sea.least_iron} to {view.sea.most_iron}"
   }
@@ -116,9 +116,9 @@ fn fizzing(view: View, names: [Text]) -> Text {
   (company, bays) = if fizzers.size == 1 {
     ("alone", "that bay")
   } else {
-    ("without the rest", "each of those bays")
+    ("without the rest", "each of their bays")
   }
 
   "  Pffft! {listed(fizzers)} fizzed {company}.\n"
-    + "  The volcano gulps it down, and belches {least_belch} to {most_belch} fresh iron into {bays}.\n"
+    + "  The volcano gulps it, and belches {least_belch} to {most_belch(view.sea)} fresh iron into {bays}.\n"
 }

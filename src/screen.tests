@@ -30,13 +30,13 @@ test "dusk tells each player of the hints and the fizzing, from their side" {
       ooo bob sends YOU 3 bubbles.
       ooo cy sends YOU 3 bubbles.
       Pffft! YOU fizzed alone.
-      The volcano gulps it down, and belches 3 to 9 fresh iron into that bay.
+      The volcano gulps it, and belches 3 to 18 fresh iron into that bay.
 
     """
   expect dusk(played.view(1), names).contains("You send ann 3 bubbles.")
   expect dusk(played.view(1), names).contains("ann fizzed alone.")
   expect morning(played.view(0), names)
-    .contains("?? (your bay was refilled with 3 to 9, and has swallowed 0")
+    .contains("?? (your bay was refilled with 3 to 18, and has swallowed 0")
   expect morning(played.view(1), names).contains("ann         8 ########\n")
 }
 

@@ -38,8 +38,8 @@ const help = """
     The rest lands in your own bay. At dusk it all happens at once.
 
     Fizz without the others and the volcano gulps your oxygen down, and belches
-    3 to 9 fresh iron into your bay. In later seas, a current carries part of
-    each hint on to the next bay.
+    fresh iron into your bay. In later seas, a current carries part of each hint
+    on to the next bay.
 
     A tip: more bubbles might mean more iron, and the last day suits a party.
 
