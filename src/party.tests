@@ -16,6 +16,11 @@ type Three = Int where 0 <= it < 3
 type Surplus = Int where 0 <= it <= 8
 data Turn { seat: Three, made: Oxygen, friend: Three, bubbles: day.Bubbles?, looks: Bool }
 
+fn Turn.action(self) -> Action {
+  gift = @bubbles.map(count => Gift { friend: names[@friend], bubbles: count })
+  if @looks { :look } else { :make(max(@made, gift?.bubbles else 0), gift) }
+}
+
 // Plays the turns with bob's iron `surplus` above the sea's least, and returns what he's sent
 // after each, up to his first fizz or the end of the sea.
 fn sent_to_bob(sea: Sea, surplus: Surplus, turns: [Turn]) -> List<Text> {
@@ -26,9 +31,7 @@ fn sent_to_bob(sea: Sea, surplus: Surplus, turns: [Turn]) -> List<Text> {
 
     var sent: List<Text> = [party.take_outbox("bob").text]
     for turn in turns {
-      gift = turn.bubbles.map(count => Gift { friend: names[turn.friend], bubbles: count })
-      made = max(turn.made, gift?.bubbles else 0)
-      party.act(names[turn.seat], if turn.looks { :look } else { :make(made, gift) }) catch _ {}
+      party.act(names[turn.seat], turn.action()) catch _ {}
 
       text = party.take_outbox("bob").text
       has_fizzed = text.lines().any(line => line.contains("Pffft!") and line.contains("YOU"))
@@ -77,4 +80,29 @@ test "a player who stops reading is cut off, and the others aren't" {
   outbox = party.take_outbox("ann")
   expect outbox.is_last and outbox.text.ends_with("the tide took you.\n")
   expect outbox.text.size < max_outbox_size + 100
+}
+
+type Visit = come(Three) | go(Three) | start(Three, Sea?) | stop(Three) | play(Turn)
+
+test "no order of comings, goings and commands breaks a party" (visits: List<Visit>) {
+  var party = Party.new()
+  for visit in visits {
+    match visit {
+      :come(who) => party.join(names[who]) catch _ {}
+      :go(who) => if party.find(names[who]) is not none { party.leave(names[who]) }
+      :start(who, chosen) => party.act_if_here(who, :start(chosen))
+      :stop(who) => party.act_if_here(who, :stop)
+      :play(turn) => party.act_if_here(turn.seat, turn.action())
+    }
+
+    if party.round is some(playing) {
+      expect playing.game.mats() == party.guests.size and playing.game.ending is none
+    }
+  }
+}
+
+fn Party.act_if_here(edit self, who: Three, action: Action) {
+  if @find(names[who]) is not none {
+    @act(names[who], action) catch _ {}
+  }
 }
