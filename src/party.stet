@@ -3,7 +3,7 @@ import ./command { Action, Gift, Name }
 import ./day { Hint, Oxygen, Plan, Seat, max_mats, min_mats }
 import ./festival
 import ./game { Record }
-import ./prose { bubbles, listed }
+import ./prose { listed }
 import ./rock
 import ./round { Round }
 import ./screen
@@ -78,7 +78,7 @@ fn Party.look(self, seat: Seat) -> Text {
 fn Party.progress(self, playing: Round, seat: Seat) -> Text {
   plan = playing.plan_of(seat) else return ""
   hint = match plan.hint {
-    some(sent) => ", and send {bubbles(sent.bubbles)} of it to {@guests[sent.to].name}"
+    some(sent) => ", and send {sent.bubbles} of it to {@guests[sent.to].name}"
     none => ""
   }
 
@@ -104,13 +104,13 @@ fn Party.start(edit self, chosen: Sea) fails Refusal {
 }
 
 fn Party.address(self, sender: Seat, gift: Gift?) -> Hint? fails Refusal {
-  Gift { friend, bubbles: count } = try gift
+  Gift { friend, bubbles } = try gift
   to = @find(friend) else fail Refusal { reason: "There's no {friend} here. {@roll_call()}" }
   if to == sender {
     fail Refusal { reason: "A hint is for a friend, and not for yourself." }
   }
 
-  Hint { to, bubbles: count }
+  Hint { to, bubbles }
 }
 
 fn Party.choose(edit self, seat: Seat, plan: Plan) fails Refusal {

@@ -94,7 +94,7 @@ fn story(record: Record, at: Int, names: [Text]) -> Text {
 
 fn outburst(record: Record, at: Int, names: [Text]) -> Text {
   layer = record.layers[at]
-  if layer.fizzed_together() { return " And {listed(names)} fizzed into the sky together." }
+  if layer.fizzed_together() { return " Then {listed(names)} fizzed into the sky." }
 
   var text = ""
   for seat, band in layer.bands {

@@ -67,7 +67,7 @@ test "the rock retells each day, and accounts for every bubble" {
       Day 3: ann made 4; bob made 5. The volcano gulped 3 bubbles from ann, and
              belched 6 iron.
       Day 4: ann made 2; bob made 4.
-      Day 5: ann made 5; bob made 5. And ann and bob fizzed into the sky together.
+      Day 5: ann made 5; bob made 5. Then ann and bob fizzed into the sky.
 
     Every bubble is accounted for: 42 made = 35 turned to rust + 3 gulped by the
     volcano + 4 in the sky.
