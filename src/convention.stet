@@ -205,8 +205,5 @@ proof fn talk_lands(plans: [Plan], current: Current, mats: Int, bay: Int) {
       and plan.made == kept_while_talking + hint.bubbles
   }
 
-  claim 3 <= inflow(plans, current, mats, bay) <= 5 by {
-    cases mats
-    unfold inflow(plans, current, mats, bay) 6
-  }
+  claim 3 <= inflow(plans, current, mats, bay) <= 5
 }

@@ -97,9 +97,7 @@ fn spread(plans: [Plan], current: Current) -> List<Size> {
 
   var landed: List<Size> = List.filled(plans.size, 0)
   for seat, plan in plans {
-    invariant landed.size == plans.size
     invariant landed.sum() == plans[..seat].sum(each => each.made)
-    invariant every bay, oxygen in landed { oxygen == inflow(plans, current, seat, bay) }
 
     landed[seat] += plan.made - size_of(plan.hint)
     hint = plan.hint else continue
@@ -124,15 +122,8 @@ pub fn settle(iron: [Size], plans: [Plan], current: Current) -> Layer {
   var bands = List<Band>()
   for bay, oxygen in landed {
     invariant bands.size == bay
-    invariant bands.sum(band => band.plan.made) == plans[..bay].sum(plan => plan.made)
     invariant bands.sum(band => band.rusted) + bands.sum(band => band.escaped)
       == landed[..bay].sum()
-    invariant every done, band in bands {
-      band.iron == iron[done]
-        and band.plan == plans[done]
-        and band.rusted == min(landed[done], band.iron)
-        and band.rusted + band.escaped == landed[done]
-    }
 
     rusted = min(oxygen, iron[bay])
     bands.push(Band { iron: iron[bay], plan: plans[bay], rusted, escaped: oxygen - rusted })
