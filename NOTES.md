@@ -17,3 +17,19 @@
 5. What I choose in the morning is secret until dusk, and bubbles are my only way to speak.
 6. Afterward, we all see the same rock, and it tells what really happened.
 7. A friend who vanishes, stops reading or types nonsense can't break the party for the rest of us.
+
+## Other rules
+- A name is 1 to 10 letters from a to z, and a party's name is 1 to 32 letters, digits or dashes.
+  Capitals are ignored. A line is at most 256 bytes, and a bad one gets advice.
+- There are no accounts. Anyone who knows a party's name may join it between seas, and nothing stops
+  one person from playing two mats. Nobody may join or watch during a sea.
+- Any player may start any sea, or stop it. After a win, `start` moves on to the next sea, and after
+  the last goes back to the first. After a loss it deals the same sea again.
+- A player who leaves or is disconnected calls off the sea. The rest see its rock, and may start again.
+- A plan may be changed until the last mat has chosen. The others are told once that a mat has
+  chosen, and never that it changed its mind. A hint may also be typed as `make 4 send 2 to bob`.
+- At dusk everyone sees every hint, and who fizzed. How much was made or gulped is told only in the rock.
+- The bays form a ring in the order of joining. With two mats, a current carries bubbles back to
+  their sender.
+- A morning has no time limit. A connection that's silent for 10 minutes before joining is closed,
+  and so is one that falls 64 KB behind or won't read for a minute.
