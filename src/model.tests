@@ -16,7 +16,7 @@ fn plan_for(whim: Whim, seat: Int, mats: Int) -> Plan {
 }
 
 // The bay in which each bubble lands.
-fn landings(sea: Sea, day_number: Int, plans: [Plan]) -> List<Int> {
+pub fn landings(sea: Sea, day_number: Int, plans: [Plan]) -> List<Int> {
   step = if sea == :ocean and day_number % 2 == 0 { -1 } else { 1 }
   var bays = List<Int>()
   for seat, plan in plans {

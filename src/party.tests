@@ -1,16 +1,6 @@
+import ./script { RiggedLuck }
+
 const names: List<Name> = ["ann", "bob", "cy"]
-
-// Gives the first numbers that it's asked for, and then always 0.
-type RiggedLuck { numbers: List<Int>, used: Size = 0 }
-
-RiggedLuck is Random {
-  fn below(edit self, n: Int) -> Int {
-    @used += 1
-    (@numbers.get(@used - 1) else 0).clamp(0, max(n - 1, 0))
-  }
-
-  fn bytes(edit self, n: Int) -> List<u8> { List.filled(n, 0) }
-}
 
 type Three = Int where 0 <= it < 3
 type Surplus = Int where 0 <= it <= 8

@@ -1,0 +1,178 @@
+// Helpers for tests of all that a party's players are sent. A script fixes the luck and every
+// command of one sea, and comes with what should happen, worked out by the plain version.
+import random { Rng }
+import ./command { Action, Gift, Name }
+import ./day { Hint, Plan }
+import ./model { landings }
+import ./party { Party }
+import ./sea { Sea }
+
+pub const five_names: List<Name> = ["ann", "bob", "cy", "di", "ed"]
+
+// Gives the first numbers that it's asked for, and then always 0.
+pub data RiggedLuck { numbers: List<Int>, used: Size = 0 }
+
+pub RiggedLuck is Random {
+  fn below(edit self, n: Int) -> Int {
+    @used += 1
+    (@numbers.get(@used - 1) else 0).clamp(0, max(n - 1, 0))
+  }
+
+  fn bytes(edit self, n: Int) -> List<u8> { List.filled(n, 0) }
+}
+
+// A blunder is a command that's refused.
+pub type Deed = look | blunder | choose(Plan)
+pub data Move { seat: Int, deed: Deed }
+
+// The last move is the one that brings dusk. A bay only gets its belch if it needs one.
+pub data Day { moves: List<Move>, belches: List<Int> }
+
+pub data Script { sea: Sea, names: List<Name>, deal: List<Int>, days: List<Day> }
+
+// What really happens on one day. Each list has an item for each seat.
+pub data Truth {
+  morning: List<Int>,
+  plans: List<Plan>,
+  rusted: List<Int>,
+  escaped: List<Int>,
+  night: List<Int>,  // after any belch
+}
+
+pub fn Truth.is_win(self) -> Bool { not @escaped.has(0) }
+
+// There's a truth for each day, up to a win.
+pub fn Script.truths(self) -> List<Truth> {
+  var truths = List<Truth>()
+  for at, today in @days {
+    morning = truths.last()?.night else @deal
+    var plans = List.filled(@names.size, Plan { made: 0 })
+    for move in today.moves {
+      if move.deed is :choose(plan) { plans[move.seat] = plan }
+    }
+
+    zeros = List.filled(@names.size, 0)
+    var truth = Truth { morning, plans, rusted: zeros, escaped: zeros, night: morning }
+    for bay in landings(@sea, at + 1, plans) {
+      if truth.night[bay] == 0 {
+        truth.escaped[bay] += 1
+      } else {
+        truth.night[bay] -= 1
+        truth.rusted[bay] += 1
+      }
+    }
+
+    if truth.is_win() { return truths + [truth] }
+    for bay in 0..@names.size {
+      if truth.escaped[bay] > 0 { truth.night[bay] = today.belches[bay] }
+    }
+
+    truths.push(truth)
+  }
+
+  truths
+}
+
+pub fn any_plan(edit rng: Rng, seat: Int, mats: Int) -> Plan {
+  made = max(rng.below(6), rng.below(6))
+  bubbles = rng.below(min(made, 3) + 1)
+  if bubbles == 0 { return Plan { made } }
+  Plan { made, hint: Hint { to: (seat + 1 + rng.below(mats - 1)) % mats, bubbles } }
+}
+
+// Mats who play at random seldom win, so in a third of the scripts they know their iron.
+pub fn any_script(edit rng: Rng, sea: Sea, mats: Int) -> Script {
+  deal = List.filled_by(mats, _ => sea.least_iron + rng.below(sea.most_iron - sea.least_iron + 1))
+  var script = Script { sea, names: copy five_names[..mats], deal, days: [] }
+  are_cheating = rng.below(3) == 0
+  for _ in 0..sea.days {
+    iron = script.truths().last()?.night else deal
+    is_ready = iron.all(left => left < 5)
+    plans = List.filled_by(mats, seat => if are_cheating {
+      Plan { made: if is_ready { 5 } else { min(iron[seat], 5) } }
+    } else {
+      any_plan(edit rng, seat, mats)
+    })
+
+    belches = List.filled_by(mats, _ => 3 + rng.below(sea.most_iron - 2))
+    script.days.push(Day { moves: any_moves(edit rng, plans), belches })
+  }
+
+  script
+}
+
+// The mats come to these plans in any order, and some change their minds on the way. Each looks
+// before choosing and after, and at other times.
+fn any_moves(edit rng: Rng, plans: [Plan]) -> List<Move> {
+  var order = List.filled_by(plans.size, seat => seat), moves = List<Move>()
+  rng.shuffle(edit order)
+  for seat in order {
+    is_last = seat == order[order.size - 1]
+    moves.push(Move { seat, deed: :look })
+    if not is_last and rng.below(2) == 0 {
+      moves.push(Move { seat, deed: :choose(any_plan(edit rng, seat, plans.size)) })
+    }
+
+    moves.push(Move { seat: rng.below(plans.size), deed: :look })
+    moves.push(Move { seat: rng.below(plans.size), deed: :blunder })
+    moves.push(Move { seat, deed: :choose(plans[seat]) })
+    if not is_last { moves.push(Move { seat, deed: :look }) }
+  }
+
+  moves
+}
+
+// What one player is sent on one day: up to its last move, and then after it.
+pub data Mail { morning: Text = "", dusk: Text = "" }
+
+// Plays the script at a real party, and returns each day's mail for each seat. The start of the sea
+// is part of the first morning.
+pub fn Script.play(self) -> List<List<Mail>> {
+  var party = Party.new(), days = List<List<Mail>>()
+  for name in @names { party.join(name) }
+  for name in @names { _ = party.take_outbox(name) }
+  with Random = RiggedLuck { numbers: @deal.map(iron => iron - @sea.least_iron) } {
+    party.act(@names[0], :start(@sea))
+  }
+
+  for today in @days[..@truths().size] {
+    var mail = List.filled(@names.size, Mail {})
+    for move in today.moves {
+      for seat, name in @names { mail[seat].morning += party.take_outbox(name).text }
+      with Random = RiggedLuck { numbers: today.belches.map(iron => iron - 3) } {
+        party.act(@names[move.seat], @action(move)) catch refusal {
+          mail[move.seat].morning += "{refusal.reason}\n"
+        }
+      }
+    }
+
+    for seat, name in @names { mail[seat].dusk = party.take_outbox(name).text }
+    days.push(mail)
+  }
+
+  days
+}
+
+fn Script.action(self, move: Move) -> Action {
+  match move.deed {
+    :look => :look
+    :blunder => :make(1, Gift { friend: "nobody", bubbles: 1 })
+    :choose(plan) => :make(plan.made, plan.hint.map(hint => Gift {
+      friend: @names[hint.to],
+      bubbles: hint.bubbles,
+    }))
+  }
+}
+
+// The tests that use these scripts would pass idly if nothing much happened in them.
+test "scripts for any number of mats reach wins, losses, and lone fizzes up to the last day" {
+  mats = each(2..=5)
+  var rng = random.new(1)
+  games = List.filled_by(60, _ => any_script(edit rng, :shallows, mats).truths())
+  last_days = games.map(truths => truths[truths.size - 1])
+  expect last_days.any(truth => truth.is_win())
+  for seat in 0..mats {
+    expect games.any(truths => truths[..truths.size - 1].any(truth => truth.escaped[seat] > 0))
+    expect last_days.any(truth => not truth.is_win() and truth.escaped[seat] > 0)
+  }
+}
