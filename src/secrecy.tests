@@ -1,7 +1,7 @@
 // Each test plays a sea twice at a real party, changing only something that one player mustn't
 // know, and compares all the bytes that the player is sent.
 import random
-import ./script { Script, any_script }
+import ./script { Move, Script, any_plan, any_script }
 
 // What comes before the rock, which tells all.
 fn before_the_rock(text: Str) -> Str { text.cut_text("Two billion years later").0 }
@@ -36,5 +36,46 @@ test "nor on the iron that they were belched" (seed: u64) {
     var another = copy one
     for edit today in another.days { today.belches[seat] = 3 + rng.below(sea.most_iron - 2) }
     expect_same_mail(one, another, seat)
+  }
+}
+
+// The same morning, except that each of the others makes a single move, and chooses from `plans`.
+fn with_other_choices(moves: [Move], seat: Int, plans: [Plan]) -> List<Move> {
+  var changed = List<Move>(), have_chosen = Set<Int>()
+  for move in moves {
+    if move.seat == seat {
+      changed.push(move)
+    } else if move.deed is :choose(_) and have_chosen.add(move.seat) {
+      changed.push(Move { ..move, deed: :choose(plans[move.seat]) })
+    }
+  }
+
+  changed
+}
+
+test "until dusk, a player can tell when each friend first chose, and nothing else" (seed: u64) {
+  var rng = random.new(seed)
+  one = any_script(edit rng, Sea.all[rng.below(Sea.all.size)], 2 + rng.below(4))
+  mail = one.play()
+  for seat in 0..one.names.size {
+    at = rng.below(mail.size)
+    plans = List.filled_by(one.names.size, other => any_plan(edit rng, other, one.names.size))
+    var another = copy one
+    another.days[at].moves = with_other_choices(one.days[at].moves, seat, plans)
+    expect another.play()[at][seat].morning == mail[at][seat].morning
+  }
+}
+
+test "a plan that a friend gave up is never told, even at dusk or in the rock" (seed: u64) {
+  var rng = random.new(seed)
+  one = any_script(edit rng, Sea.all[rng.below(Sea.all.size)], 2 + rng.below(4))
+  mail = one.play()
+  for seat in 0..one.names.size {
+    var another = copy one
+    for at, truth in one.truths() {
+      another.days[at].moves = with_other_choices(one.days[at].moves, seat, truth.plans)
+    }
+
+    expect another.play().map(today => today[seat]) == mail.map(today => today[seat])
   }
 }
