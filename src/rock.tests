@@ -1,5 +1,8 @@
+import random
 import ./day { Hint, Plan }
 import ./game { Game }
+import ./sea { Sea }
+import ./script { Script, Truth, any_script, unwrapped }
 
 fn Game.retold(self, names: [Text]) -> Text {
   retell(@record() else panic("the sea is over"), names)
@@ -73,4 +76,100 @@ test "the rock retells each day, and accounts for every bubble" {
     volcano + 4 in the sky.
 
     """
+}
+
+fn counted(count: Int) -> Text {
+  if count == 1 { "1 bubble" } else { "{count} bubbles" }
+}
+
+fn true_story(played: Script, truth: Truth) -> Text {
+  names = played.names
+  var text = "", carried = 0
+  for seat, plan in truth.plans {
+    text += "{names[seat]} made {plan.made}"
+    if plan.hint is some(hint) {
+      text += " and sent {names[hint.to]} {hint.bubbles}"
+      carried += min(hint.bubbles - 1, played.sea.drift)
+    }
+
+    text += if seat < names.size - 1 { "; " } else { "." }
+  }
+
+  if carried > 0 { text += " The current carried {counted(carried)} onward." }
+  if truth.is_win() {
+    all_but_one = names[..names.size - 1].join(", ")
+    return "{text} Then {all_but_one} and {names[names.size - 1]} fizzed into the sky."
+  }
+
+  for seat, escaped in truth.escaped {
+    if escaped == 0 { continue }
+    text += " The volcano gulped {counted(escaped)} from {names[seat]},"
+    text += " and belched {truth.night[seat]} iron."
+  }
+
+  text
+}
+
+fn true_account(truths: [Truth]) -> Text {
+  made = truths.sum(truth => truth.plans.sum(plan => plan.made))
+  rusted = truths.sum(truth => truth.rusted.sum())
+  gulped = truths.sum(truth => if truth.is_win() { 0 } else { truth.escaped.sum() })
+  in_sky = truths.sum(truth => if truth.is_win() { truth.escaped.sum() } else { 0 })
+  "{made} made = {rusted} turned to rust + {gulped} gulped by the volcano + {in_sky} in the sky."
+}
+
+// Reads the cliff from the bottom up, one bay's column at a time.
+fn expect_true_cliff(drawing: Str, played: Script) {
+  var rows = drawing.lines().filter(line => not line.is_blank())
+  expect (rows.pop() else "").words().list().join(" ") == played.names.join(" ")
+  for at, truth in played.truths() {
+    has_ash = not truth.is_win() and truth.escaped.sum() > 0
+    (chert, band) = (rows.pop() else "", rows.pop() else "")
+    ash = if has_ash { rows.pop() else "" } else { "" }
+    expect band.starts_with("  day {at + 1} (")
+    for bay, rusted in truth.rusted {
+      (left, right) = (9 + 13 * bay, 22 + 13 * bay)
+      stone = [".", "-", "-", "=", "=", "#"][min(rusted, 5)]
+      iron = truth.morning[bay]
+      expect band[left..right].replace(stone, "") == " {iron}>{iron - rusted} "
+      expect chert[left..right].count("o")
+        == truth.plans.sum(plan => if plan.hint?.to == bay { day.size_of(plan.hint) } else { 0 })
+      if has_ash {
+        expect ash[left..right].count("^") == if truth.escaped[bay] > 0 { 13 } else { 0 }
+      }
+    }
+  }
+
+  // Above the last layer is the surface, and then the sky.
+  expect (rows.pop() else "").trim() == "_".repeat(13 * played.names.size)
+  expect rows.any(row => row.contains("O")) == played.truths().any(truth => truth.is_win())
+}
+
+test "however a sea ends, everyone is sent one rock, and all that it says is true" (seed: u64) {
+  var rng = random.new(seed)
+  var played = any_script(edit rng, Sea.all[rng.below(Sea.all.size)], 2 + rng.below(4))
+  if rng.below(3) == 0 { played.days.truncate(1 + rng.below(played.sea.days)) }
+
+  truths = played.truths()
+  endings = played.play()[truths.size - 1]
+  rocks = endings.map(mail => after(mail.dusk, "splits a rock from {played.sea.title}."))
+  expect rocks.all(each_rock => each_rock == rocks[0])
+  expect_true_cliff(rocks[0].cut_text("Each bay's iron").0, played)
+
+  stories = List.filled_by(truths.size, at => "Day {at + 1}: {true_story(played, truths[at])}")
+  expect unwrapped(after(rocks[0], "it says:").cut_text("Type start").0)
+    == "{stories.join(" ")} Every bubble is accounted for: {true_account(truths)}"
+}
+
+fn after(text: Str, marker: Str) -> Text { text.cut_text(marker).1 else panic("no {marker}") }
+
+test "lone fizzes on the last day are each retold with their own belch" {
+  var played = Game.new(:shallows, [18, 10, 10])
+  for made in [0, 0, 5, 5, 1] {
+    played.dusk([Plan { made: 0 }, Plan { made }, Plan { made }], [3, 7, 9])
+  }
+
+  expect unwrapped(played.retold(["ann", "bob", "cy"])).contains(
+    "1 bubble from bob, and belched 7 iron. The volcano gulped 1 bubble from cy, and belched 9 iron."
+  )
 }

@@ -126,7 +126,8 @@ fn any_moves(edit rng: Rng, plans: [Plan]) -> List<Move> {
 pub data Mail { morning: Text = "", dusk: Text = "" }
 
 // Plays the script at a real party, and returns each day's mail for each seat. The start of the sea
-// is part of the first morning.
+// is part of the first morning. If the script ends before the sea does, that's called off in the
+// middle of the next morning, which counts as part of the last dusk.
 pub fn Script.play(self) -> List<List<Mail>> {
   var party = Party.new(), days = List<List<Mail>>()
   for name in @names { party.join(name) }
@@ -150,8 +151,19 @@ pub fn Script.play(self) -> List<List<Mail>> {
     days.push(mail)
   }
 
+  if days.size < @sea.days and not @truths()[days.size - 1].is_win() {
+    party.act(@names[0], :make(5, Gift { friend: @names[1], bubbles: 3 }))
+    party.act(@names[1], :stop)
+    for seat, name in @names {
+      days[days.size - 1][seat].dusk += party.take_outbox(name).text
+    }
+  }
+
   days
 }
+
+// Joins wrapped lines, and leaves one space between words.
+pub fn unwrapped(text: Str) -> Text { text.words().list().join(" ") }
 
 fn Script.action(self, move: Move) -> Action {
   match move.deed {
