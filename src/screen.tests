@@ -1,5 +1,7 @@
+import random
 import ./day { Hint, Plan }
 import ./game { Game }
+import ./script { Mail, Script, Truth, any_script, unwrapped }
 
 const names: List<Text> = ["ann", "bob", "cy"]
 
@@ -49,4 +51,99 @@ test "players are told which way the current runs, and what it took" {
   expect dusk(played.view(0), names).contains("cy 3 bubbles. The current takes 2 on to YOU.\n")
   expect morning(played.view(0), names).contains("The current runs ann > cy > bob > ann.\n")
   expect morning(played.view(0), names).contains("has swallowed 2 since")
+}
+
+// The bays as the mat at `seat` should see them after the days in `past`.
+fn true_bays(played: Script, past: [Truth], seat: Int) -> Text {
+  sea = played.sea
+  var source = "began with {sea.least_iron}", soaked = 0
+  for truth in past {
+    soaked += truth.rusted[seat]
+    if truth.escaped[seat] > 0 {
+      source = "was refilled with 3"
+      soaked = 0
+    }
+  }
+
+  var rows = List<Text>()
+  for bay, iron in past.last()?.night else played.deal {
+    rows.push(
+      if bay == seat {
+        "{played.names[bay]} ?? (your bay {source} to {sea.most_iron}, and has swallowed {soaked} since)"
+      } else {
+        "{played.names[bay]} {iron} {"#".repeat(iron)}"
+      }
+    )
+  }
+
+  last = if past.size + 1 == sea.days { ", the last" } else { "" }
+  unwrapped("Day {past.size + 1} of {sea.days}{last} --- {rows.join(" ")}")
+}
+
+// Each time that the bays are shown in `text`, without the lines that follow them.
+fn bays_shown(text: Str) -> List<Text> {
+  text.split_text("\n--- ").list()[1..].map(shown => {
+    unwrapped(shown.cut_text("Make 0 to 5").0.cut_text("The current runs").0)
+  })
+}
+
+test "each morning and each look shows every player the true bays" (seed: u64) {
+  var rng = random.new(seed)
+  played = any_script(edit rng, Sea.all[rng.below(Sea.all.size)], 2 + rng.below(4))
+  (truths, mail) = (played.truths(), played.play())
+  for at in 0..truths.size {
+    for seat in 0..played.names.size {
+      looks = played.days[at].moves.count(move => move.seat == seat and move.deed is :look)
+      dawn = if at == 0 { "" } else { mail[at - 1][seat].dusk }
+      expect bays_shown(dawn + mail[at][seat].morning)
+        == List.filled(1 + looks, true_bays(played, truths[..at], seat))
+    }
+  }
+}
+
+fn true_hints(played: Script, day_number: Int, truth: Truth, called: [Text]) -> List<Text> {
+  step = if played.sea == :ocean and day_number % 2 == 0 { -1 } else { 1 }
+  var lines = List<Text>()
+  for sender, plan in truth.plans {
+    hint = plan.hint else continue
+    sends = if called[sender] == "YOU" { "You send" } else { "{called[sender]} sends" }
+    noun = if hint.bubbles == 1 { "bubble" } else { "bubbles" }
+    var line = "{"o".repeat(hint.bubbles)} {sends} {called[hint.to]} {hint.bubbles} {noun}."
+    carried = min(hint.bubbles - 1, played.sea.drift)
+    onward = called[(hint.to + step).floor_mod(called.size)]
+    if carried > 0 { line += " The current takes {carried} on to {onward}." }
+    lines.push(line)
+  }
+
+  if lines.is_empty() { ["Nobody says a bubble."] } else { lines }
+}
+
+test "each dusk tells every player the true hints and fizzes, and how the sea ends" (seed: u64) {
+  var rng = random.new(seed)
+  played = any_script(edit rng, Sea.all[rng.below(Sea.all.size)], 2 + rng.below(4))
+  mail = played.play()
+  for at, truth in played.truths() {
+    for seat, Mail { dusk: text, .. } in mail[at] {
+      var called: List<Text> = played.names.map(name => Text(name))
+      called[seat] = "YOU"
+      evening = text.cut_text("Dusk falls on day {at + 1}.\n").1 else panic("no dusk")
+      lines = evening.cut_text("\n\n").0.lines().map(unwrapped)
+      hints = true_hints(played, at + 1, truth, called)
+      expect lines[..hints.size] == hints
+
+      fizzing = lines[hints.size..].join(" ")
+      if truth.is_win() {
+        expect fizzing == "Every bay bubbles over at once!"
+      } else {
+        expect fizzing.starts_with("Pffft!") == (truth.escaped.sum() > 0)
+        named = fizzing.cut_text(" fizzed").0.replace(",", "")
+        for bay, name in called { expect named.words().has(name) == (truth.escaped[bay] > 0) }
+      }
+
+      is_lost = not truth.is_win() and at + 1 == played.sea.days
+      expect text.contains("SURPRISE!") == truth.is_win()
+      expect text.contains("The days have run out") == is_lost
+      expect text.contains("splits a rock") == (truth.is_win() or is_lost)
+    }
+  }
 }
