@@ -46,6 +46,10 @@ pub spec fn Game.has_fizzed(self, seat: Int) -> Bool {
   @layers.last() is some(layer) and layer.bands.get(seat) is some(band) and band.escaped > 0
 }
 
+pub spec fn Game.last_plan(self, seat: Int) -> Plan? {
+  (try (try @layers.last()).bands.get(seat)).plan
+}
+
 pub spec fn Game.last_hint(self, seat: Int) -> Hint? {
   (try (try @layers.last()).bands.get(seat)).plan.hint
 }

@@ -13,6 +13,16 @@ pub type Round { pub readonly game: Game, plans: List<Plan?> }
 
 pub fn Round.deal(sea: Sea, mats: Int) -> Round {
   require min_mats <= mats <= max_mats
+  claim result.game.sea == sea and result.game.mats() == mats
+  claim result.game.ending is none and result.game.days_played() == 0
+  claim every plan in result.plans { plan is none }
+
+  // Each bay has a draw of its own over the whole range, so the others' iron tells nothing of it.
+  claim Random.below.calls.size == mats
+  claim every seat, draw in Random.below.calls {
+    draw.args.n == sea.most_iron - sea.least_iron + 1
+      and draw.result == result.game.iron_at(seat) - sea.least_iron
+  }
 
   var iron = List<Size>()
   for _ in 0..mats { iron.push(random_between(sea.least_iron, sea.most_iron)) }
@@ -34,6 +44,9 @@ pub fn Round.choose(edit self, seat: Seat, plan: Plan) {
 
   // Choosing changes nothing that anyone is shown of the sea.
   claim @game == old @game
+  claim every other, chosen in @plans {
+    if other == seat { chosen == plan } else { chosen == (old @plans)[other] }
+  }
 
   @plans[seat] = plan
 }
@@ -43,9 +56,28 @@ pub fn Round.end_day(edit self) -> Bool {
   claim result == (old @plans).all(plan => plan is not none)
   claim if not result { self == old self }
 
+  // The day is played once, with each mat's latest plan, and no plan carries over.
+  claim if result {
+    @game.days_played() == (old @game).days_played() + 1 and every seat, chosen in old @plans {
+      @game.last_plan(seat) == chosen and @plans[seat] is none
+    }
+  }
+
+  // Like the deal, each belch is a draw of its own over the whole range.
+  claim if result {
+    Random.below.calls.size == @plans.size and every seat, draw in Random.below.calls {
+      draw.args.n == @game.sea.most_iron - 2
+        and if @game.has_fizzed(seat) and @game.ending != :won {
+          draw.result == @game.iron_at(seat) - 3
+        }
+    }
+  }
+
   var plans = List<Plan>(), belches = List<Belch>()
   for seat, plan in @plans {
     invariant plans.size == seat and every done, chosen in plans { @plans[done] == chosen }
+    invariant belches.size == seat and Random.below.calls.size == seat
+    invariant every done, draw in Random.below.calls { draw.result == belches[done] - 3 }
 
     plans.push(plan else return false)
     belches.push(random_between(least_belch, most_belch(@game.sea)))
