@@ -27,6 +27,22 @@ pub type Game {
   claim @layers.size <= @sea.days and if @ending is none { @layers.size < @sea.days }
   // The mats have won exactly when every bay fizzed on the last day that was played.
   claim (@ending == :won) == (@layers.last() is some(layer) and all_fizzed(layer))
+  // From one day to the next, iron only goes by rusting, and only comes by a belch.
+  claim every at, layer in @layers {
+    every seat, band in layer.bands {
+      if band.escaped > 0 and not all_fizzed(layer) {
+        iron_that_night(@layers, @bays, at, seat) >= least_belch
+      } else {
+        iron_that_night(@layers, @bays, at, seat) == band.iron - band.rusted
+      }
+    }
+  }
+
+// The iron in a bay once the day at `at` was over, and the volcano had belched.
+spec fn iron_that_night(layers: [Layer], bays: [Bay], at: Int, seat: Int) -> Int {
+  next = layers.get(at + 1) else return bays.get(seat)?.iron else 0
+  next.bands.get(seat)?.iron else 0
+}
 
 pub spec fn all_fizzed(layer: Layer) -> Bool {
   every band in layer.bands { band.escaped > 0 }
@@ -77,6 +93,12 @@ pub fn Game.dusk(edit self, plans: [Plan], belches: [Belch]) {
         == inflow(plans, @sea.current_on(@layers.size), plans.size, seat)
   }
 
+  claim every at in 0..@layers.size - 1 {
+    every seat in 0..@bays.size {
+      iron_that_night(@layers, @bays, at, seat) == iron_that_night(old @layers, old @bays, at, seat)
+    }
+  }
+
   // Iron only goes by rusting, and only comes by a belch after a fizz that didn't win.
   claim every seat, band in @layers[@layers.size - 1].bands {
     @bays[seat].iron
@@ -121,6 +143,8 @@ pub fn Game.dusk(edit self, plans: [Plan], belches: [Belch]) {
 
 pub fn Game.call_off(edit self) {
   require @ending is none
+  claim @ending == :called_off
+  claim @sea == old @sea and @bays == old @bays and @layers == old @layers
 
   @ending = :called_off
 }
@@ -167,9 +191,26 @@ pub fn Game.view(self, seat: Seat) -> View {
 // The whole truth about a sea.
 pub data Record { sea: Sea, ending: Ending, layers: List<Layer>, iron_left: List<Size> }
 
+// A bay's iron once the day at `at` was over. If it had fizzed without the others, that's its
+// belch.
+pub fn Record.iron_after(self, at: Int, seat: Int) -> Size {
+  if @layers.get(at + 1) is some(next) { next.bands[seat].iron } else { @iron_left[seat] }
+}
+
 pub fn Game.record(self) -> Record? {
   claim (result is none) == (@ending is none)
   claim if result is some(record) { record.layers == @layers and @ending == record.ending }
+  claim if result is some(record) {
+    record.sea == @sea and record.iron_left == @bays.map(bay => bay.iron)
+  }
+
+  claim if result is some(record) {
+    every at in 0..@layers.size {
+      every seat in 0..@bays.size {
+        record.iron_after(at, seat) == iron_that_night(@layers, @bays, at, seat)
+      }
+    }
+  }
 
   Record { sea: @sea, ending: try @ending, layers: @layers, iron_left: @bays.map(bay => bay.iron) }
 }

@@ -101,12 +101,7 @@ fn outburst(record: Record, at: Int, names: [Text]) -> Text {
     if not band.fizzed() { continue }
 
     // A bay that fizzed had no iron left, so all that it had afterward was belched.
-    belched = if record.layers.get(at + 1) is some(next) {
-      next.bands[seat].iron
-    } else {
-      record.iron_left[seat]
-    }
-
+    belched = record.iron_after(at, seat)
     text += " The volcano gulped {bubbles(band.escaped)} from {names[seat]}, and belched {belched} iron."
   }
 
