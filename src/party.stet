@@ -20,15 +20,35 @@ type Guest { name: Name, outbox: Outbox = Outbox {} }
 // it off, so no seat ever changes hands. If one did, its new mat might have seen its iron.
 pub type Party { guests: List<Guest> = [], round: Round? = none, next_sea: Sea = :shallows }
   claim @guests.size <= max_mats
+  claim every seat, guest in @guests {
+    every earlier in 0..seat { @guests[earlier].name != guest.name }
+  }
+  claim if @round is some(playing) {
+    playing.game.mats() == @guests.size and playing.game.ending is none
+  }
+  claim every method {
+    if (old @round) is not none and @round is not none { has_same_seats(@guests, old @guests) }
+  }
+
+spec fn has_same_seats(one: [Guest], another: [Guest]) -> Bool {
+  one.size == another.size and every seat, guest in one { guest.name == another[seat].name }
+}
 
 // Why a command did nothing, in words for the player who typed it.
 pub data Refusal { reason: Text }
+
+spec fn Party.has(self, name: Str) -> Bool {
+  any guest in @guests { guest.name == name }
+}
 
 pub fn Party.new() -> Party { Party {} }
 
 pub fn Party.is_empty(self) -> Bool { @guests.is_empty() }
 
 pub fn Party.join(edit self, name: Name) fails Refusal {
+  claim fails == ((old @round) is not none or (old @guests).size == 5 or (old self).has(name))
+  claim if fails { self == old self } else { @has(name) }
+
   if @round is not none {
     fail Refusal { reason: "That party is out at sea. Try again when they've finished it." }
   }
@@ -47,12 +67,19 @@ pub fn Party.join(edit self, name: Name) fails Refusal {
 }
 
 pub fn Party.leave(edit self, name: Name) {
+  // The others stay, and are free to start another sea.
+  claim @round is none and not @has(name) and @guests.size == (old @guests).size - 1
+  claim every guest in old @guests { guest.name == name or @has(guest.name) }
+
   if @round is not none { @call_off("{name} has gone") }
   _ = @guests.remove(@seat_of(name))
   @tell_everyone("{name} drifts away. {@roll_call()}\n")
 }
 
 pub fn Party.act(edit self, name: Name, action: Action) fails Refusal {
+  claim has_same_seats(@guests, old @guests)
+  claim if fails { self == old self }
+
   seat = @seat_of(name)
   match action {
     :look => @tell(seat, @look(seat))
@@ -132,6 +159,8 @@ fn Party.choose(edit self, seat: Seat, plan: Plan) fails Refusal {
 }
 
 fn Party.begin_night(edit self, take playing: Round) {
+  proved require playing.game.mats() == @guests.size
+
   names = @names()
   for seat in 0..names.size { @tell(seat, screen.dusk(playing.game.view(seat), names)) }
   if playing.game.record() is some(record) { return @finish(record) }
@@ -167,6 +196,15 @@ fn Party.finish(edit self, record: Record) {
 pub fn Party.has_news_for(self, name: Name) -> Bool { @guests[@seat_of(name)].outbox.text != "" }
 
 pub fn Party.take_outbox(edit self, name: Name) -> Outbox {
+  // A player gets their own outbox, and nobody else's is touched.
+  claim every seat, guest in old @guests {
+    if guest.name == name {
+      result == guest.outbox and @guests[seat].outbox == Outbox {}
+    } else {
+      @guests[seat] == guest
+    }
+  }
+
   seat = @seat_of(name)
   replace(edit @guests[seat].outbox, Outbox {})
 }
