@@ -3,7 +3,6 @@ import ./command { Action, Gift, Name }
 import ./day { Hint, Oxygen, Plan, Seat, max_mats, min_mats }
 import ./festival
 import ./game { Record }
-import ./prose { listed }
 import ./rock
 import ./round { Round }
 import ./screen
@@ -101,21 +100,8 @@ fn Party.look(self, seat: Seat) -> Text {
   screen.morning(playing.game.view(seat), @names()) + @progress(playing, seat)
 }
 
-// Tells a player of their own plan, and who has yet to choose one.
 fn Party.progress(self, playing: Round, seat: Seat) -> Text {
-  plan = playing.plan_of(seat) else return ""
-  hint = match plan.hint {
-    some(sent) => ", and send {sent.bubbles} of it to {@guests[sent.to].name}"
-    none => ""
-  }
-
-  var undecided = List<Text>()
-  for other, guest in @guests {
-    if playing.plan_of(other) is none { undecided.push(guest.name) }
-  }
-
-  waiting = if undecided.is_empty() { "" } else { " Waiting for {listed(undecided)}." }
-  "You will make {plan.made} oxygen{hint}.{waiting}\n"
+  screen.progress(playing.plan_of(seat), playing.who_has_chosen(), @names())
 }
 
 fn Party.start(edit self, chosen: Sea) fails Refusal {

@@ -38,6 +38,8 @@ fn random_between(least: Int, most: Int) -> Int {
 
 pub fn Round.plan_of(self, seat: Seat) -> Plan? { @plans[seat] }
 
+pub fn Round.who_has_chosen(self) -> List<Bool> { @plans.map(plan => plan is not none) }
+
 // A mat may change its plan until the last one has chosen.
 pub fn Round.choose(edit self, seat: Seat, plan: Plan) {
   require if plan.hint is some(hint) { hint.to < @plans.size and hint.to != seat }

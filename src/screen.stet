@@ -1,7 +1,7 @@
 // What a player reads during play. It's all worked out from their View, so it can't give away
 // their iron.
 import ./command { max_name_size }
-import ./day { Current, max_oxygen }
+import ./day { Current, Plan, max_oxygen }
 import ./game { View, least_belch, most_belch }
 import ./prose { bubbles, listed }
 import ./sea { Sea }
@@ -67,6 +67,23 @@ fn course(current: Current, names: [Text]) -> Text {
   }
 
   text
+}
+
+// Tells a player of their own plan, and who has yet to choose one.
+pub fn progress(own_plan: Plan?, has_chosen: [Bool], names: [Text]) -> Text {
+  plan = own_plan else return ""
+  hint = match plan.hint {
+    some(sent) => ", and send {sent.bubbles} of it to {names[sent.to]}"
+    none => ""
+  }
+
+  var undecided = List<Text>()
+  for seat, name in names {
+    if not has_chosen[seat] { undecided.push(name) }
+  }
+
+  waiting = if undecided.is_empty() { "" } else { " Waiting for {listed(undecided)}." }
+  "You will make {plan.made} oxygen{hint}.{waiting}\n"
 }
 
 // Names a mat from the viewer's side.

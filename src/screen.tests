@@ -53,6 +53,14 @@ test "players are told which way the current runs, and what it took" {
   expect morning(played.view(0), names).contains("has swallowed 2 since")
 }
 
+test "a player is reminded of their plan, and told who has yet to choose" {
+  plan = Plan { made: 4, hint: Hint { to: 2, bubbles: 3 } }
+  expect progress(none, [true, false, true], names) == ""
+  expect progress(plan, [false, true, false], names)
+    == "You will make 4 oxygen, and send 3 of it to cy. Waiting for ann and cy.\n"
+  expect progress(Plan { made: 0 }, [true, true, true], names) == "You will make 0 oxygen.\n"
+}
+
 // The bays as the mat at `seat` should see them after the days in `past`.
 fn true_bays(played: Script, past: [Truth], seat: Int) -> Text {
   sea = played.sea
