@@ -23,13 +23,21 @@ pub type Command = blank | help | quit | join(party: PartyName, name: Name) | ac
 // What a player can do once they're at a party.
 pub type Action = look | start(Sea?) | stop | make(Oxygen, Gift?)
 
-// A hint as it's typed. It's never more than the oxygen that's made with it.
+// A hint as it's typed.
 pub data Gift { friend: Name, bubbles: Bubbles }
+
+// A hint is never more than the oxygen that's made with it.
+pub spec fn Action.is_affordable(self) -> Bool {
+  if self is :make(made, some(gift)) { gift.bubbles <= made }
+}
 
 // The advice never quotes the line, which could hold anything.
 pub data Misread { advice: Text }
 
 pub fn parse(line: [u8]) -> Command fails Misread {
+  claim never panics
+  claim if succeeds and result is :act(action) { action.is_affordable() }
+
   text = line.utf8_lossy().lower_ascii()
   match text.words().list() {
     [] => :blank

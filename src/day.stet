@@ -52,6 +52,11 @@ pub fn Band.fizzed(self) -> Bool { @escaped > 0 }
 
 // One day in the whole sea, with a band for each seat.
 pub type Layer { pub readonly bands: List<Band> }
+  claim @bands.size <= max_mats
+  claim every band in @bands {
+    band.rusted + band.escaped <= max_mats * max_oxygen
+      and if band.plan.hint is some(hint) { hint.to < @bands.size }
+  }
   // Every bubble that was made either rusted iron or escaped.
   claim @bands.sum(band => band.plan.made)
     == @bands.sum(band => band.rusted) + @bands.sum(band => band.escaped)

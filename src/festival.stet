@@ -1,5 +1,6 @@
 // The festival that follows a win. Each mat toasts a different creature who will someday breathe.
 import random
+import ./day { max_mats }
 import ./prose { listed, paragraph }
 import ./sea { Sea }
 
@@ -49,6 +50,8 @@ const benedictions: List<Text> = [
 const finale = "And that was the last and widest of the seas. There is no more iron to rust and no more sky to fill. Somewhere, a long time from now, somebody is reading this, and has just breathed in. You're welcome."
 
 pub fn celebrate(sea: Sea, names: [Text], seed: u64) -> Text {
+  proved require names.size <= max_mats
+
   var rng = random.new(seed)
   var paragraphs: List<Text> = [
     "{pick(edit rng, salutations)} Be it known to every shore that {listed(names)}, "
@@ -70,4 +73,8 @@ pub fn celebrate(sea: Sea, names: [Text], seed: u64) -> Text {
     + paragraphs.map(text => paragraph("", text)).join("\n")
 }
 
-fn pick(edit rng: random.Rng, choices: [Text]) -> Text { choices[rng.below(choices.size)] }
+fn pick(edit rng: random.Rng, choices: [Text]) -> Text {
+  proved require choices.size > 0
+
+  choices[rng.below(choices.size)]
+}

@@ -1,6 +1,6 @@
 // One sea, from the deal to its ending. The iron is private to this module, which gives it out in
 // two ways: a View, which leaves out the viewer's own, and the Record, once play is over.
-import ./day { Hint, Layer, Plan, Seat, are_valid, inflow, max_mats, min_mats }
+import ./day { Hint, Layer, Plan, Seat, are_valid, inflow, max_mats, max_oxygen, min_mats }
 import ./sea { Sea }
 
 pub const least_belch = 3
@@ -24,6 +24,7 @@ pub type Game {
 }
   claim min_mats <= @bays.size <= max_mats
   claim every layer in @layers { layer.bands.size == @bays.size }
+  claim every bay in @bays { bay.soaked <= @layers.size * max_mats * max_oxygen }
   claim @layers.size <= @sea.days and if @ending is none { @layers.size < @sea.days }
   // The mats have won exactly when every bay fizzed on the last day that was played.
   claim (@ending == :won) == (@layers.last() is some(layer) and all_fizzed(layer))
@@ -164,8 +165,20 @@ pub data View {
   yesterday: List<Sighting>,  // empty on the first day
 }
 
+// Each of its lists and hints fits a party of this size.
+pub spec fn View.is_for(self, mats: Int) -> Bool {
+  @seat < mats <= max_mats
+    and @iron.size == mats
+    and 0 <= @days_played <= @sea.days
+    and @yesterday.size <= mats
+    and every sighting in @yesterday {
+      if sighting.hint is some(hint) { hint.to < mats }
+    }
+}
+
 pub fn Game.view(self, seat: Seat) -> View {
   require seat < @bays.size
+  claim result.is_for(@bays.size)
 
   // A mat sees everyone's iron except its own.
   claim result.iron.size == @bays.size
@@ -191,9 +204,18 @@ pub fn Game.view(self, seat: Seat) -> View {
 // The whole truth about a sea.
 pub data Record { sea: Sea, ending: Ending, layers: List<Layer>, iron_left: List<Size> }
 
+pub spec fn Record.is_for(self, mats: Int) -> Bool {
+  min_mats <= mats <= max_mats
+    and @iron_left.size == mats
+    and @layers.size <= @sea.days
+    and every layer in @layers { layer.bands.size == mats }
+}
+
 // A bay's iron once the day at `at` was over. If it had fizzed without the others, that's its
 // belch.
 pub fn Record.iron_after(self, at: Int, seat: Int) -> Size {
+  proved require @is_for(@iron_left.size) and 0 <= at < @layers.size and 0 <= seat < @iron_left.size
+
   if @layers.get(at + 1) is some(next) { next.bands[seat].iron } else { @iron_left[seat] }
 }
 

@@ -2,6 +2,8 @@
 //
 // The First Breath Party: a game for two to five friends, each with a plain line-by-line client.
 
+must only panic explicitly
+
 import cli
 import net
 import tasks

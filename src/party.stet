@@ -45,6 +45,7 @@ pub fn Party.new() -> Party { Party {} }
 pub fn Party.is_empty(self) -> Bool { @guests.is_empty() }
 
 pub fn Party.join(edit self, name: Name) fails Refusal {
+  claim never panics
   claim fails == ((old @round) is not none or (old @guests).size == 5 or (old self).has(name))
   claim if fails { self == old self } else { @has(name) }
 
@@ -66,6 +67,8 @@ pub fn Party.join(edit self, name: Name) fails Refusal {
 }
 
 pub fn Party.leave(edit self, name: Name) {
+  claim never panics except [Party.seat_of]
+
   // The others stay, and are free to start another sea.
   claim @round is none and not @has(name) and @guests.size == (old @guests).size - 1
   claim every guest in old @guests { guest.name == name or @has(guest.name) }
@@ -76,6 +79,8 @@ pub fn Party.leave(edit self, name: Name) {
 }
 
 pub fn Party.act(edit self, name: Name, action: Action) fails Refusal {
+  proved require action.is_affordable()
+  claim never panics except [Party.seat_of]
   claim has_same_seats(@guests, old @guests)
   claim if fails { self == old self }
 
@@ -96,11 +101,15 @@ fn not_at_sea() -> Refusal {
 }
 
 fn Party.look(self, seat: Seat) -> Text {
+  proved require seat < @guests.size
+
   playing = @round else return "{@roll_call()}\n{screen.chart(@next_sea)}"
   screen.morning(playing.game.view(seat), @names()) + @progress(playing, seat)
 }
 
 fn Party.progress(self, playing: Round, seat: Seat) -> Text {
+  proved require seat < @guests.size and playing.game.mats() == @guests.size
+
   screen.progress(playing.plan_of(seat), playing.who_has_chosen(), @names())
 }
 
@@ -127,6 +136,9 @@ fn Party.address(self, sender: Seat, gift: Gift?) -> Hint? fails Refusal {
 }
 
 fn Party.choose(edit self, seat: Seat, plan: Plan) fails Refusal {
+  proved require seat < @guests.size
+  proved require if plan.hint is some(hint) { hint.to < @guests.size and hint.to != seat }
+
   var playing = @round.take() else fail not_at_sea()
   is_first_choice = playing.plan_of(seat) is none
   playing.choose(seat, plan)
@@ -156,11 +168,15 @@ fn Party.begin_night(edit self, take playing: Round) {
 }
 
 fn Party.show_morning(edit self, playing: Round) {
+  proved require playing.game.mats() == @guests.size
+
   names = @names()
   for seat in 0..names.size { @tell(seat, screen.morning(playing.game.view(seat), names)) }
 }
 
 fn Party.call_off(edit self, why: Str) {
+  proved require @round is not none
+
   var playing = @round.take() else panic("only a sea that has begun is called off")
   playing.call_off()
   @tell_everyone("\n{why}, so this sea is called off.\n")
@@ -168,6 +184,8 @@ fn Party.call_off(edit self, why: Str) {
 }
 
 fn Party.finish(edit self, record: Record) {
+  proved require record.is_for(@guests.size)
+
   @next_sea = if record.ending is :won { record.sea.next() else :shallows } else { record.sea }
   @tell_everyone(match record.ending {
     :won => festival.celebrate(record.sea, @names(), u64(Random.below(1 << 32)))
@@ -205,7 +223,11 @@ fn Party.seat_of(self, name: Name) -> Int {
   @find(name) else panic("a player stays in the party until their connection leaves it")
 }
 
-fn Party.tell(edit self, seat: Seat, text: Str) { @guests[seat].outbox.add(text) }
+fn Party.tell(edit self, seat: Seat, text: Str) {
+  proved require seat < @guests.size
+
+  @guests[seat].outbox.add(text)
+}
 
 fn Party.tell_everyone(edit self, text: Str) {
   for edit guest in @guests { guest.outbox.add(text) }

@@ -15,6 +15,8 @@ const key = """
   """
 
 pub fn retell(record: Record, names: [Text]) -> Text {
+  proved require record.is_for(names.size)
+
   if record.layers.is_empty() { return "\nNot one day passed, so there is no rock.\n" }
 
   var text = "\nTwo billion years later, somebody splits a rock from {record.sea.title}.\n\n"
@@ -74,6 +76,8 @@ fn hinted_to(layer: Layer, bay: Int) -> Int {
 }
 
 fn story(record: Record, at: Int, names: [Text]) -> Text {
+  proved require record.is_for(names.size) and 0 <= at < record.layers.size
+
   layer = record.layers[at]
   current = record.sea.current_on(at + 1)
   var deeds = List<Text>(), carried = 0
@@ -93,6 +97,8 @@ fn story(record: Record, at: Int, names: [Text]) -> Text {
 }
 
 fn outburst(record: Record, at: Int, names: [Text]) -> Text {
+  proved require record.is_for(names.size) and 0 <= at < record.layers.size
+
   layer = record.layers[at]
   if layer.fizzed_together() { return " Then {listed(names)} fizzed into the sky." }
 
@@ -109,6 +115,8 @@ fn outburst(record: Record, at: Int, names: [Text]) -> Text {
 }
 
 fn account(record: Record) -> Text {
+  proved require record.layers.size <= record.sea.days
+
   totals = ledger.of(record.layers)
   paragraph(
     "",

@@ -29,19 +29,24 @@ pub fn Round.deal(sea: Sea, mats: Int) -> Round {
   Round { game: Game.new(sea, iron), plans: List.filled(mats, none) }
 }
 
-fn random_between(least: Int, most: Int) -> Int {
+fn random_between(least: Size, most: Size) -> Int {
   require least <= most
   claim least <= result <= most
 
   least + Random.below(most - least + 1)
 }
 
-pub fn Round.plan_of(self, seat: Seat) -> Plan? { @plans[seat] }
+pub fn Round.plan_of(self, seat: Seat) -> Plan? {
+  proved require seat < @game.mats()
+
+  @plans[seat]
+}
 
 pub fn Round.who_has_chosen(self) -> List<Bool> { @plans.map(plan => plan is not none) }
 
 // A mat may change its plan until the last one has chosen.
 pub fn Round.choose(edit self, seat: Seat, plan: Plan) {
+  proved require seat < @game.mats()
   require if plan.hint is some(hint) { hint.to < @plans.size and hint.to != seat }
 
   // Choosing changes nothing that anyone is shown of the sea.
@@ -55,6 +60,7 @@ pub fn Round.choose(edit self, seat: Seat, plan: Plan) {
 
 // Returns false, and does nothing, if someone has yet to choose.
 pub fn Round.end_day(edit self) -> Bool {
+  proved require @game.ending is none
   claim result == (old @plans).all(plan => plan is not none)
   claim if not result { self == old self }
 
@@ -90,4 +96,8 @@ pub fn Round.end_day(edit self) -> Bool {
   true
 }
 
-pub fn Round.call_off(edit self) { @game.call_off() }
+pub fn Round.call_off(edit self) {
+  proved require @game.ending is none
+
+  @game.call_off()
+}

@@ -40,6 +40,8 @@ pub fn arrival(sea: Sea) -> Text {
 }
 
 pub fn morning(view: View, names: [Text]) -> Text {
+  proved require view.is_for(names.size)
+
   today = view.days_played + 1
   last_chance = if today == view.sea.days { ", the last" } else { "" }
   var text = "\n--- Day {today} of {view.sea.days}{last_chance} ---\n"
@@ -60,6 +62,8 @@ pub fn morning(view: View, names: [Text]) -> Text {
 }
 
 fn course(current: Current, names: [Text]) -> Text {
+  proved require names.size > 0
+
   var text = copy names[0], bay = 0
   for _ in names {
     bay = current.downstream(bay, names.size)
@@ -71,6 +75,9 @@ fn course(current: Current, names: [Text]) -> Text {
 
 // Tells a player of their own plan, and who has yet to choose one.
 pub fn progress(own_plan: Plan?, has_chosen: [Bool], names: [Text]) -> Text {
+  proved require has_chosen.size == names.size
+  proved require if own_plan?.hint is some(sent) { sent.to < names.size }
+
   plan = own_plan else return ""
   hint = match plan.hint {
     some(sent) => ", and send {sent.bubbles} of it to {names[sent.to]}"
@@ -88,6 +95,8 @@ pub fn progress(own_plan: Plan?, has_chosen: [Bool], names: [Text]) -> Text {
 
 // Names a mat from the viewer's side.
 fn called(view: View, names: [Text], seat: Int) -> Text {
+  proved require 0 <= seat < names.size
+
   if seat == view.seat { "YOU" } else { names[seat] }
 }
 
@@ -103,6 +112,8 @@ fn own_bay(view: View) -> Text {
 }
 
 pub fn dusk(view: View, names: [Text]) -> Text {
+  proved require view.is_for(names.size)
+
   var text = "\nDusk falls on day {view.days_played}.\n"
   current = view.sea.current_on(view.days_played)
   for seat, sighting in view.yesterday {
@@ -122,6 +133,8 @@ pub fn dusk(view: View, names: [Text]) -> Text {
 }
 
 fn fizzing(view: View, names: [Text]) -> Text {
+  proved require view.is_for(names.size)
+
   var fizzers = List<Text>()
   for seat, sighting in view.yesterday {
     if sighting.fizzed { fizzers.push(called(view, names, seat)) }

@@ -10,6 +10,8 @@ pub table Sea | title: Str | days: Int | least_iron: Int | most_iron: Int | drif
   ocean    | "The Moon-Hauled Ocean" | 8 | 10 | 35 | 2 | true
 }
 
+pub const most_days = Sea.all.map(sea => sea.days).max() else 0
+
 // Days count from 1. A tide runs backward on the even ones.
 pub fn Sea.current_on(self, day_number: Int) -> Current {
   Current { strength: @drift, is_reversed: @is_tidal and day_number % 2 == 0 }

@@ -39,6 +39,8 @@ fn leave(party_name: PartyName, name: Name) {
 fn news_of(party_name: PartyName) -> tasks.Notify { party_changed.derive_from_text(party_name) }
 
 pub fn Membership.act(self, action: Action) fails Refusal {
+  proved require action.is_affordable()
+
   shared_state.change(Shared, (state, tx) => {
     state.parties.at_to_edit(@party_name).act(@name, action)
     tx.wake_all(@news())
