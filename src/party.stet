@@ -1,8 +1,10 @@
 // One party: who is at it, the sea that they're playing, and what each of them has yet to be told.
+part party_secrecy
+
 import ./command { Action, Gift, Name }
 import ./day { Hint, Oxygen, Plan, Seat, max_mats, min_mats }
 import ./festival
-import ./game { Record }
+import ./game { Record, View }
 import ./rock
 import ./round { Round }
 import ./screen
@@ -81,8 +83,41 @@ pub fn Party.leave(edit self, name: Name) {
 pub fn Party.act(edit self, name: Name, action: Action) fails Refusal {
   proved require action.is_affordable()
   claim never panics except [Party.seat_of]
-  claim has_same_seats(@guests, old @guests)
+  claim @names() == (old self).names()
   claim if fails { self == old self }
+
+  spec actor = (old self).seat_of(name)
+
+  // At sea, each player is sent only what they may know, and a refusal is no exception.
+  claim if succeeds {
+    every seat in 0..@guests.size {
+      match action {
+        :look =>
+          is_told(old self, self, seat, if seat == actor { :own_look } else { :friend_looks })
+        :start(_) => is_told(old self, self, seat, :start)
+        :stop => @round is none
+        :make(made, gift) if seat == actor => is_told(old self, self, seat, :own_choice(Plan {
+          made,
+          hint: (old self).address(actor, gift),
+        }))
+        :make(_, _) => is_told(old self, self, seat, :choice_by(actor))
+      }
+    }
+  }
+
+  claim if old @round is not none {
+    expected = (old self).refusal_at_sea(actor, action)
+    if fails Refusal(refusal) { expected == refusal } else { expected is none }
+  }
+
+  // Until dusk, a command changes nothing in the round but its own player's plan.
+  claim if succeeds and old @round is some(was) and @round is some(now) {
+    match action {
+      :make(made, gift) =>
+        is_choice(was, now, actor, Plan { made, hint: (old self).address(actor, gift) })
+      else => now == was
+    }
+  }
 
   seat = @seat_of(name)
   match action {
@@ -100,6 +135,8 @@ fn not_at_sea() -> Refusal {
   Refusal { reason: "No sea has begun. Type start to begin one." }
 }
 
+fn already_at_sea() -> Refusal { Refusal { reason: "You're already at sea." } }
+
 fn Party.look(self, seat: Seat) -> Text {
   proved require seat < @guests.size
 
@@ -114,7 +151,13 @@ fn Party.progress(self, playing: Round, seat: Seat) -> Text {
 }
 
 fn Party.start(edit self, chosen: Sea) fails Refusal {
-  if @round is not none { fail Refusal { reason: "You're already at sea." } }
+  claim fails == (old @round is not none or @guests.size < 2)
+  claim @names() == (old self).names()
+  claim if succeeds {
+    every seat in 0..@guests.size { is_told(old self, self, seat, :start) }
+  }
+
+  if @round is not none { fail already_at_sea() }
   if @guests.size < min_mats {
     fail Refusal { reason: "One mat is no party. Wait for a friend." }
   }
@@ -126,6 +169,19 @@ fn Party.start(edit self, chosen: Sea) fails Refusal {
 }
 
 fn Party.address(self, sender: Seat, gift: Gift?) -> Hint? fails Refusal {
+  // A hint goes to the friend who was named, and is refused if that's nobody, or its sender.
+  claim fails
+    == (gift is some(typed)
+      and (not @has(typed.friend) or @guests.get(sender)?.name == typed.friend))
+  claim if succeeds {
+    match gift {
+      some(typed) => result is some(hint)
+        and hint.bubbles == typed.bubbles
+        and @guests[hint.to].name == typed.friend
+      none => result is none
+    }
+  }
+
   Gift { friend, bubbles } = try gift
   to = @find(friend) else fail Refusal { reason: "There's no {friend} here. {@roll_call()}" }
   if to == sender {
@@ -138,6 +194,20 @@ fn Party.address(self, sender: Seat, gift: Gift?) -> Hint? fails Refusal {
 fn Party.choose(edit self, seat: Seat, plan: Plan) fails Refusal {
   proved require seat < @guests.size
   proved require if plan.hint is some(hint) { hint.to < @guests.size and hint.to != seat }
+  claim @names() == (old self).names()
+  claim fails == (old @round is none)
+  claim if fails { self == old self }
+  claim if old @round is some(was) and @round is some(now) { is_choice(was, now, seat, plan) }
+  claim if succeeds {
+    every other in 0..@guests.size {
+      is_told(
+        old self,
+        self,
+        other,
+        if other == seat { :own_choice(plan) } else { :choice_by(seat) },
+      )
+    }
+  }
 
   var playing = @round.take() else fail not_at_sea()
   is_first_choice = playing.plan_of(seat) is none
@@ -147,35 +217,77 @@ fn Party.choose(edit self, seat: Seat, plan: Plan) fails Refusal {
   if playing.end_day() { return @begin_night(playing) }
 
   // A change of mind isn't announced, or players could signal by repeating it.
-  if is_first_choice {
-    for other in 0..@guests.size {
-      if other != seat { @tell(other, "{@guests[seat].name} has chosen.\n") }
-    }
-  }
-
+  if is_first_choice { @tell_others(seat, "{@guests[seat].name} has chosen.\n") }
   @round = playing
 }
 
 fn Party.begin_night(edit self, take playing: Round) {
   proved require playing.game.mats() == @guests.size
+  claim @names() == (old self).names()
+  claim if playing.game.ending is none {
+    @round == playing and every seat, guest in old @guests {
+      @guests[seat].outbox == guest.outbox.after_dusk(playing.game.view(seat), @names())
+    }
+  } else {
+    @round == old @round
+  }
 
-  names = @names()
-  for seat in 0..names.size { @tell(seat, screen.dusk(playing.game.view(seat), names)) }
+  @show_dusk(playing)
   if playing.game.record() is some(record) { return @finish(record) }
 
   @show_morning(playing)
   @round = playing
 }
 
-fn Party.show_morning(edit self, playing: Round) {
+fn Party.show_dusk(edit self, playing: Round) {
   proved require playing.game.mats() == @guests.size
+  claim @names() == (old self).names()
+  claim every seat, guest in old @guests {
+    @guests[seat].outbox == guest.outbox.plus(screen.dusk(playing.game.view(seat), @names()))
+  }
 
   names = @names()
-  for seat in 0..names.size { @tell(seat, screen.morning(playing.game.view(seat), names)) }
+  for seat in 0..names.size {
+    invariant @names() == names and @guests.size == names.size
+    invariant every other, guest in old @guests {
+      @guests[other].outbox
+        == if other < seat {
+          guest.outbox.plus(screen.dusk(playing.game.view(other), names))
+        } else {
+          guest.outbox
+        }
+    }
+
+    @tell(seat, screen.dusk(playing.game.view(seat), names))
+  }
+}
+
+fn Party.show_morning(edit self, playing: Round) {
+  proved require playing.game.mats() == @guests.size
+  claim @names() == (old self).names()
+  claim every seat, guest in old @guests {
+    @guests[seat].outbox == guest.outbox.plus(screen.morning(playing.game.view(seat), @names()))
+  }
+
+  names = @names()
+  for seat in 0..names.size {
+    invariant @names() == names and @guests.size == names.size
+    invariant every other, guest in old @guests {
+      @guests[other].outbox
+        == if other < seat {
+          guest.outbox.plus(screen.morning(playing.game.view(other), names))
+        } else {
+          guest.outbox
+        }
+    }
+
+    @tell(seat, screen.morning(playing.game.view(seat), names))
+  }
 }
 
 fn Party.call_off(edit self, why: Str) {
   proved require @round is not none
+  claim @round is none and @names() == (old self).names()
 
   var playing = @round.take() else panic("only a sea that has begun is called off")
   playing.call_off()
@@ -229,7 +341,21 @@ fn Party.tell(edit self, seat: Seat, text: Str) {
   @guests[seat].outbox.add(text)
 }
 
+fn Party.tell_others(edit self, seat: Seat, text: Str) {
+  claim @names() == (old self).names()
+  claim every other, guest in old @guests {
+    @guests[other].outbox == if other == seat { guest.outbox } else { guest.outbox.plus(text) }
+  }
+
+  for other in 0..@guests.size {
+    if other != seat { @tell(other, text) }
+  }
+}
+
 fn Party.tell_everyone(edit self, text: Str) {
+  claim @names() == (old self).names()
+  claim every seat, guest in old @guests { @guests[seat].outbox == guest.outbox.plus(text) }
+
   for edit guest in @guests { guest.outbox.add(text) }
 }
 

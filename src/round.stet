@@ -42,7 +42,12 @@ pub fn Round.plan_of(self, seat: Seat) -> Plan? {
   @plans[seat]
 }
 
-pub fn Round.who_has_chosen(self) -> List<Bool> { @plans.map(plan => plan is not none) }
+pub fn Round.who_has_chosen(self) -> List<Bool> {
+  claim result.size == @plans.size
+  claim every seat, plan in @plans { result[seat] == (plan is not none) }
+
+  @plans.map(plan => plan is not none)
+}
 
 // A mat may change its plan until the last one has chosen.
 pub fn Round.choose(edit self, seat: Seat, plan: Plan) {

@@ -41,6 +41,7 @@ pub fn arrival(sea: Sea) -> Text {
 
 pub fn morning(view: View, names: [Text]) -> Text {
   proved require view.is_for(names.size)
+  claim never panics
 
   today = view.days_played + 1
   last_chance = if today == view.sea.days { ", the last" } else { "" }
@@ -77,6 +78,7 @@ fn course(current: Current, names: [Text]) -> Text {
 pub fn progress(own_plan: Plan?, has_chosen: [Bool], names: [Text]) -> Text {
   proved require has_chosen.size == names.size
   proved require if own_plan?.hint is some(sent) { sent.to < names.size }
+  claim never panics
 
   plan = own_plan else return ""
   hint = match plan.hint {
@@ -113,6 +115,7 @@ fn own_bay(view: View) -> Text {
 
 pub fn dusk(view: View, names: [Text]) -> Text {
   proved require view.is_for(names.size)
+  claim never panics
 
   var text = "\nDusk falls on day {view.days_played}.\n"
   current = view.sea.current_on(view.days_played)

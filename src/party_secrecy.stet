@@ -1,0 +1,115 @@
+// The terms in which party.stet claims that a player at sea is sent only what they may know. The
+// server never runs this.
+part of party
+
+// All that one mat may know of a round. It has neither its own iron nor anyone else's plan.
+data Sight { view: View, own_plan: Plan?, has_chosen: List<Bool> }
+
+// All that one mat may know of a command.
+type Cue = start | own_look | friend_looks | own_choice(Plan) | choice_by(Seat)
+
+fn sight(playing: Round, seat: Seat) -> Sight {
+  proved require seat < playing.game.mats()
+
+  Sight {
+    view: playing.game.view(seat),
+    own_plan: playing.plan_of(seat),
+    has_chosen: playing.who_has_chosen(),
+  }
+}
+
+// If the sea goes on, the player's outbox is just what `Outbox.after` makes of it. That isn't given
+// the round, so no secret can change a byte of it, or decide whether it's sent.
+spec fn is_told(before: Party, after: Party, seat: Seat, cue: Cue) -> Bool {
+  now = after.round else return true
+  was = before.round else now
+  if before.guests[seat].outbox.after(
+    cue,
+    sight(was, seat),
+    sight(now, seat),
+    before.names(),
+  ) returns outbox {
+    after.guests[seat].outbox == outbox
+  }
+}
+
+fn Outbox.after(self, cue: Cue, was: Sight, now: Sight, names: [Text]) -> Outbox {
+  proved require was.is_for(names.size) and now.is_for(names.size) and cue.is_for(names.size)
+  claim never panics
+
+  is_dusk = now.view.days_played > was.view.days_played
+  match cue {
+    :start => @plus(screen.arrival(now.view.sea)).plus(screen.morning(now.view, names))
+    :own_look =>
+      @plus(screen.morning(now.view, names) + screen.progress(now.own_plan, now.has_chosen, names))
+    :friend_looks => self
+    :own_choice(plan) => {
+      var has_chosen = copy was.has_chosen
+      has_chosen[was.view.seat] = true
+      outbox = @plus(screen.progress(plan, has_chosen, names))
+      if is_dusk { outbox.after_dusk(now.view, names) } else { outbox }
+    }
+    :choice_by(_) if is_dusk => @after_dusk(now.view, names)
+    :choice_by(friend) => if was.has_chosen[friend] {
+      self
+    } else {
+      @plus("{names[friend]} has chosen.\n")
+    }
+  }
+}
+
+fn Outbox.after_dusk(self, view: View, names: [Text]) -> Outbox {
+  proved require view.is_for(names.size)
+
+  @plus(screen.dusk(view, names)).plus(screen.morning(view, names))
+}
+
+fn Outbox.plus(self, text: Str) -> Outbox {
+  var outbox = copy self
+  outbox.add(text)
+  outbox
+}
+
+spec fn Sight.is_for(self, mats: Int) -> Bool {
+  @view.is_for(mats)
+    and @has_chosen.size == mats
+    and if @own_plan?.hint is some(hint) { hint.to < mats }
+}
+
+spec fn Cue.is_for(self, mats: Int) -> Bool {
+  match self {
+    :own_choice(plan) => if plan.hint is some(hint) { hint.to < mats }
+    :choice_by(friend) => friend < mats
+    else => true
+  }
+}
+
+// The mat at `seat` has chosen `plan`. If it was the last to choose, the day is played with
+// everyone's plans. Otherwise nothing else changes.
+spec fn is_choice(was: Round, now: Round, seat: Seat, plan: Plan) -> Bool {
+  mats = was.game.mats()
+  if every other in 0..mats { other == seat or was.plan_of(other) is not none } {
+    now.game.days_played() == was.game.days_played() + 1 and every other in 0..mats {
+      now.game.last_plan(other) == if other == seat { plan } else { was.plan_of(other) }
+    }
+  } else {
+    now.game == was.game and every other in 0..mats {
+      now.plan_of(other) == if other == seat { plan } else { was.plan_of(other) }
+    }
+  }
+}
+
+fn Party.refusal_at_sea(self, seat: Seat, action: Action) -> Refusal? {
+  if action is :start(_) { return already_at_sea() }
+  if action is :make(_, gift) {
+    _ = @address(seat, gift) catch refusal { return refusal }
+  }
+
+  none
+}
+
+// Whether a command is refused at sea, and in what words, depends only on who is there.
+pub proof fn a_refusal_reveals_nothing(one: Party, another: Party, seat: Seat, action: Action) {
+  require one.names() == another.names()
+  claim one.refusal_at_sea(seat, action) == another.refusal_at_sea(seat, action)
+}
