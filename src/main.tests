@@ -189,6 +189,124 @@ test "a sea is called off when a player vanishes or stops it, and the rest play 
   })
 }
 
+test "a player who stops reading is dropped, and the rest hear everything and play on"
+    with scenarios {
+  with_server(() => {
+    gather("pool", ["ann", "bob", "cy"])
+    for _ in 0..20 {
+      expect send("ann", "start 5\nstop\n".repeat(20)).count("wants to stop") == 20
+      expect receive("cy").count("wants to stop") == 20
+    }
+
+    expect send("ann", "start").contains("Day 1 of 8")
+    expect send("cy", "make 1").ends_with("Waiting for ann and bob.\n")
+    wait(2m)
+    for name in ["ann", "cy"] {
+      expect receive(name).contains("bob has gone, so this sea is called off.")
+    }
+
+    _ = send("ann", "start 1")
+    for ending in win_by_cheating(["ann", "cy"], 5) { expect ending.contains("SURPRISE!") }
+  })
+}
+
+test "a player who falls far behind is told so, and loses their seat" with scenarios {
+  with_server(() => {
+    gather("pool", ["ann", "bob"])
+    for _ in 0..20 { _ = send("ann", "start 5\nstop\n".repeat(20)) }
+
+    reply = write_bytes("bob", "", 5s)
+    expect reply.bytes().ends_with("the tide took you.\n") and reply.is_closed()
+    expect receive("ann") == "bob drifts away. Here: ann.\n"
+  })
+}
+
+test "half a line, or one that never ends, holds up nobody else" with scenarios {
+  with_server(() => {
+    gather("pool", ["ann", "bob"])
+    _ = write_bytes("bob", each("make 5", "x".repeat(5000)), 1s)
+    expect send("ann", "start").contains("Day 1 of 5")
+    expect send("ann", "make 1") == "You will make 1 oxygen. Waiting for bob.\n"
+    expect send("ann", "stop").contains("ann wants to stop")
+  })
+}
+
+test "whoever vanishes as the last plan is chosen, the rest see one ending" with scenarios {
+  with_server(() => {
+    gather("pool", ["ann", "bob", "cy", "di"])
+    _ = send("ann", "start")
+    for name in ["ann", "bob", "cy"] { _ = send(name, "make 2") }
+    for name in ["ann", "di"] { _ = receive(name) }
+
+    replies = simulate(only: [], () => tasks.map(["bob", "cy", "di"], name => {
+      if name == "di" { return send(name, "make 2") }
+      close(name)
+      ""
+    }))
+
+    wait(1s)
+    texts = [receive("ann"), replies[2] + receive("di")]
+    for text in texts {
+      expect text.count("is called off") == 1 and text.count("drifts away") == 2
+    }
+
+    endings = texts.map(text => Text(text.cut_text("is called off").1 else ""))
+    expect endings[0] == endings[1].replace("No sea has begun. Type start to begin one.\n", "")
+    expect endings[0].contains("splits a rock") == texts[0].contains("Dusk falls")
+    expect send("di", "start").contains("Day 1 of 5")
+  })
+}
+
+test "two parties with the same names each hear only their own game" with scenarios {
+  with_server(() => {
+    gather("pool", ["ann", "bob"])
+    for name in ["ann", "bob"] { _ = send("other {name}", "join reef {name}") }
+    _ = send("other ann", "start 2")
+    _ = send("other bob", "make 3 send ann 2")
+    seen = send("other bob", "look")
+    _ = receive("other ann")
+
+    expect receive("ann") == "" and receive("bob") == ""
+    _ = send("ann", "start")
+    for ending in win_by_cheating(["ann", "bob"], 5) { expect ending.contains("SURPRISE!") }
+    for name in ["ann", "bob"] { _ = send(name, "quit") }
+    expect receive("other ann") == "" and receive("other bob") == ""
+    expect send("other bob", "look") == seen
+  })
+}
+
+test "a party is forgotten once everyone has gone, even from the middle of a sea" with scenarios {
+  with_server(() => {
+    gather("pool", ["ann", "bob"])
+    _ = send("ann", "start 4")
+    for name in ["ann", "bob"] { close(name) }
+    wait(1s)
+
+    gather("pool", ["bob", "ann"])
+    expect send("bob", "start").contains("Sea 1: The Warm Shallows")
+  })
+}
+
+test "nothing typed by a friend or a stranger reaches a player but that a plan was chosen"
+    with scenarios {
+  with_server(() => {
+    gather("pool", ["ann", "bob", "cy"])
+    _ = send("ann", "start")
+    _ = receive("bob")
+
+    for line in [
+      "make 1", "make 2 send bob 1", "make 9", "make 3 send di 1", "look", "help", "start",
+      "join pool bob", "", "bob has 12",
+    ] {
+      _ = send("ann", line)
+      _ = send("spy", line)
+    }
+
+    expect send("spy", "quit").ends_with("You drift away.\n")
+    expect receive("bob") == "ann has chosen.\n"
+  })
+}
+
 test "a player may wait for hours at a party, but not at the door" with scenarios {
   with_server(() => {
     gather("pool", ["ann"])
