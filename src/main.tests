@@ -326,3 +326,14 @@ test "a shutdown says goodbye, and doesn't wait for an idle player" with scenari
     expect since.exit_codes() == [0]
   })
 }
+
+test "a flood of commands doesn't drop a friend who is reading" with scenarios {
+  with_server(() => {
+    gather("pool", ["ann", "bob"])
+    replies = tasks.map(["bob", "ann"], name => {
+      if name == "ann" { send(name, "start 5\nstop\n".repeat(300)) } else { receive(name) }
+    })
+
+    for reply in replies { expect reply.count("wants to stop") == 300 }
+  })
+}
