@@ -52,7 +52,7 @@ test "it also wins at a real party, by reading the screen and typing commands" (
   with Random = RiggedLuck {
     numbers: names.map(_ => rng.below(sea.most_iron - sea.least_iron + 1)),
   } {
-    party.act("ann", :start(sea))
+    party.act(names[0], :start(sea))
   }
 
   var memories = List.filled(names.size, Memory {})

@@ -61,7 +61,15 @@ test "a player is reminded of their plan, and told who has yet to choose" {
   expect progress(Plan { made: 0 }, [true, true, true], names) == "You will make 0 oxygen.\n"
 }
 
-// The bays as the mat at `seat` should see them after the days in `past`.
+test "players are told each sea's true iron, days and current" {
+  sea = each(Sea.all)
+  iron = "{sea.least_iron} to {sea.most_iron} iron"
+  expect unwrapped(chart(:shallows)).contains("{sea.number()} {sea.title} {sea.days} days, {iron}")
+  expect arrival(sea).contains("Each bay holds {iron}. You have {sea.days} days")
+  expect arrival(sea).contains("carries up to {sea.drift} bubble") == (sea.drift > 0)
+}
+
+// The bays and the current as the mat at `seat` should see them after the days in `past`.
 fn true_bays(played: Script, past: [Truth], seat: Int) -> Text {
   sea = played.sea
   var source = "began with {sea.least_iron}", soaked = 0
@@ -85,14 +93,18 @@ fn true_bays(played: Script, past: [Truth], seat: Int) -> Text {
   }
 
   last = if past.size + 1 == sea.days { ", the last" } else { "" }
+  if sea.drift > 0 {
+    var ring = played.names + [played.names[0]]
+    if sea == :ocean and past.size % 2 == 1 { ring.reverse() }
+    rows.push("The current runs {ring.join(" > ")}.")
+  }
+
   unwrapped("Day {past.size + 1} of {sea.days}{last} --- {rows.join(" ")}")
 }
 
 // Each time that the bays are shown in `text`, without the lines that follow them.
 fn bays_shown(text: Str) -> List<Text> {
-  text.split_text("\n--- ").list()[1..].map(shown => {
-    unwrapped(shown.cut_text("Make 0 to 5").0.cut_text("The current runs").0)
-  })
+  text.split_text("\n--- ").list()[1..].map(shown => { unwrapped(shown.cut_text("Make 0 to 5").0) })
 }
 
 test "each morning and each look shows every player the true bays" (seed: u64) {
@@ -144,12 +156,14 @@ test "each dusk tells every player the true hints and fizzes, and how the sea en
         expect fizzing == "Every bay bubbles over at once!"
       } else {
         expect fizzing.starts_with("Pffft!") == (truth.escaped.sum() > 0)
+        expect fizzing.contains("belches 3 to {played.sea.most_iron} ") == (truth.escaped.sum() > 0)
         named = fizzing.cut_text(" fizzed").0.replace(",", "")
         for bay, name in called { expect named.words().has(name) == (truth.escaped[bay] > 0) }
       }
 
       is_lost = not truth.is_win() and at + 1 == played.sea.days
       expect text.contains("SURPRISE!") == truth.is_win()
+      expect unwrapped(text).contains("rusted the whole of {played.sea.title}") == truth.is_win()
       expect text.contains("The days have run out") == is_lost
       expect text.contains("splits a rock") == (truth.is_win() or is_lost)
     }

@@ -7,7 +7,8 @@ import ./model { landings }
 import ./party { Party }
 import ./sea { Sea }
 
-pub const five_names: List<Name> = ["ann", "bob", "cy", "di", "ed"]
+// Seats are in the order of joining, so these aren't in the alphabet's.
+pub const five_names: List<Name> = ["ed", "ann", "di", "bob", "cy"]
 
 // Gives the first numbers that it's asked for, and then always 0.
 pub data RiggedLuck { numbers: List<Int>, used: Size = 0 }
