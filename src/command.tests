@@ -5,6 +5,8 @@ expect parse("join tidepool abcdefghijk") fails Misread { .. }
 expect parse("join tidepool a\rb c") fails Misread { .. }
 expect parse("join tidepool 17") fails Misread { .. }
 expect parse("join tide:pool ann") fails Misread { .. }
+expect parse("join {"p".repeat(32)} ann") == :join("p".repeat(32), "ann")
+expect parse("join {"p".repeat(33)} ann") fails Misread { .. }
 expect parse("join tidepool") fails Misread { .. }
 
 expect parse("start") == :act(:start(none))

@@ -67,6 +67,8 @@ test "nonsense gets advice, and reaches nobody else" with scenarios {
     gather("pool", ["ann", "bob"])
     expect send("ann", "bob you have 12").starts_with("Mats have no words")
     expect send("ann", "x".repeat(5000)) == "That line is too long.\n"
+    expect send("ann", "help".pad_end(257)) == "That line is too long.\n"
+    expect send("ann", "help".pad_end(256)).contains("COMMANDS")
     expect send("ann", "help").contains("COMMANDS")
     expect receive("bob") == ""
   })
@@ -311,8 +313,11 @@ test "a player may wait for hours at a party, but not at the door" with scenario
   with_server(() => {
     gather("pool", ["ann"])
     _ = receive("stranger")
-    wait(3h)
+    wait(590s)
+    expect receive("stranger") == ""
+    wait(20s)
     expect receive("stranger").contains("you fossilize")
+    wait(3h)
     expect send("ann", "help").contains("COMMANDS")
   })
 }

@@ -70,6 +70,20 @@ test "a player who stops reading is cut off, and the others aren't" {
   outbox = party.take_outbox("ann")
   expect outbox.is_last and outbox.text.ends_with("the tide took you.\n")
   expect outbox.text.size < max_outbox_size + 100
+  expect 65_536 - 100 < outbox.text.size < 65_536 + 100
+}
+
+test "any player may start a sea or stop it, and then it's the next one" {
+  var party = Party.new()
+  for name in names { party.join(name) }
+  (starter, stopper) = (names[each(0..3)], names[each(0..3)])
+  party.act(starter, :start(:gyre))
+  party.act(stopper, :stop)
+  for name in names {
+    text = party.take_outbox(name).text
+    expect text.contains("\n{stopper} wants to stop, so this sea is called off.\n")
+    expect text.ends_with("Type start for sea 4, The Gossiping Gyre.\n")
+  }
 }
 
 type Visit = come(Three) | go(Three) | start(Three, Sea?) | stop(Three) | play(Turn)
