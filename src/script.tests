@@ -22,8 +22,10 @@ pub RiggedLuck is Random {
   fn bytes(edit self, n: Int) -> List<u8> { List.filled(n, 0) }
 }
 
-// A blunder is a command that's refused.
-pub type Deed = look | blunder | choose(Plan)
+// Each way for a command to be refused at sea.
+pub type Blunder = hint_to_nobody | hint_to_self | start_again
+
+pub type Deed = look | blunder(Blunder) | choose(Plan)
 pub data Move { seat: Int, deed: Deed }
 
 // The last move is the one that brings dusk. A bay only gets its belch if it needs one.
@@ -115,7 +117,7 @@ fn any_moves(edit rng: Rng, plans: [Plan]) -> List<Move> {
     }
 
     moves.push(Move { seat: rng.below(plans.size), deed: :look })
-    moves.push(Move { seat: rng.below(plans.size), deed: :blunder })
+    moves.push(Move { seat: rng.below(plans.size), deed: :blunder(Blunder.all[rng.below(3)]) })
     moves.push(Move { seat, deed: :choose(plans[seat]) })
     if not is_last { moves.push(Move { seat, deed: :look }) }
   }
@@ -169,7 +171,9 @@ pub fn unwrapped(text: Str) -> Text { text.words().list().join(" ") }
 fn Script.action(self, move: Move) -> Action {
   match move.deed {
     :look => :look
-    :blunder => :make(1, Gift { friend: "nobody", bubbles: 1 })
+    :blunder(:hint_to_nobody) => :make(1, Gift { friend: "nobody", bubbles: 1 })
+    :blunder(:hint_to_self) => :make(1, Gift { friend: @names[move.seat], bubbles: 1 })
+    :blunder(:start_again) => :start(none)
     :choose(plan) => :make(plan.made, plan.hint.map(hint => Gift {
       friend: @names[hint.to],
       bubbles: hint.bubbles,
