@@ -8,6 +8,8 @@
 - Does "every sea can be won" allow a lucky guess? Here it doesn't: every deal has to be winnable by
   mats who go only by what they're shown.
 - Is a hint extra oxygen? Here it comes out of what its sender makes that day.
+- Does "your only way to speak" rule out timing? Here it doesn't. Players are told when a friend
+  first chooses, so friends who agreed on a code could signal by the order or the delay.
 
 ## Rules that must always hold
 1. I'm never shown my own iron while a sea is being played.

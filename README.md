@@ -44,22 +44,43 @@ A morning looks like this to ann:
 
 ## What's proved
 
-- **Your own iron is hidden.** The view that your screen is written from has everyone's iron but
-  yours. Two games that differ only in your iron give you the same view each day, until your bay
-  fizzes in just one of them (src/secrecy.stet). Turning views into text, and sending each to the
-  right player, is only tested.
+- **Your own iron is hidden.** Your view has everyone's iron but yours. Two games that differ only
+  in your iron, and get the same plans, give you the same view each day, until your bay fizzes in
+  just one of them (src/secrecy.stet). Each bay's deal and each belch is a random draw of its own,
+  over its whole range. Nobody joins or changes seats during a sea.
+- **You're sent nothing else at sea.** All that a command queues for you is worked out from your own
+  view, your own plan, the names, and who has chosen. Whether it's refused, and in what words,
+  depends only on the command and the names (src/party_secrecy.stet). This stops at the command that
+  ends the sea, so its last dusk is only tested. So is the way from your queue to your connection.
+  Nothing is proved or tested about how long a reply takes.
+- **Plans are secret until dusk.** Until the last mat has chosen, a choice changes nothing but that
+  mat's plan. The others are told once that it has chosen, and are sent nothing when it looks, changes
+  its mind or is refused. A plan is accepted unless its hint is for its sender, or for someone who
+  isn't there. Dusk plays each mat's latest plan. Reading the typed line is only tested.
 - **Every bubble is accounted for.** Each day, and over a whole sea, all that's made rusts iron, is
-  gulped or reaches the sky. Iron only goes by rusting, and only comes by a belch. Printing that
-  account is only tested.
+  gulped or reaches the sky. Iron only goes by rusting, and only comes by a belch.
+- **The rock is written from a true record,** which has each day's plans, iron, rust and belches as
+  they were played. Drawing and wording the rock and its account, and sending everyone the same one,
+  are only tested.
 - **Every sea can be won in its days,** for two to five mats and every deal, by mats who go only by
   their own view and what they remember of it. src/convention.stet has the way to do it, so don't
-  read that if you'd rather find your own.
+  read that if you'd rather find your own. That the screen's text tells them enough is only tested.
 - **You win exactly when every bay fizzes on the same day,** and otherwise play goes on until the
-  days run out, unless it's called off.
+  days run out, unless it's called off. That the festival follows a win, and nothing else, is only
+  tested.
+- **No line, command or departure makes a party panic.** A refused command changes nothing. When
+  someone leaves, the rest stay, and any two or more may start again. That whoever acts or leaves is
+  at the party is checked at run time. This doesn't cover running out of memory, or the connections
+  themselves.
 
 ## What's only tested
 
-Commands, joining and leaving, keeping plans secret until dusk, the turning of the tide, the luck of
-the deal, the rock, the festival, and players who act at once, vanish or stop reading. Whole games
-are also compared with a plain version that follows each bubble, and test/run.stet plays thirty full
-parties at once on real sockets.
+- **What players read.** Scripted seas, for two to five mats, are played at a real party. Every
+  seat's mornings, looks, dusks and rock are compared with a plain version that follows each bubble.
+  That also covers the turning of the tide.
+- **The secrets, byte for byte.** The same seas are played twice, changing one mat's iron, its
+  belches or its friends' plans, and that mat has to be sent the same text.
+- **Connections.** src/main.tests runs the server with players who act at once, vanish, stop reading,
+  flood it or type nonsense, and with parties that share names. test/run.stet plays thirty full
+  parties at once on real sockets.
+- **The rest:** what each line means, the limits and timeouts, which sea comes next, and the toasts.
