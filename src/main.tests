@@ -233,6 +233,15 @@ test "half a line, or one that never ends, holds up nobody else" with scenarios 
   })
 }
 
+test "a player partway through a line that's too long still sees the sea begin" with scenarios {
+  with_server(() => {
+    gather("pool", ["ann", "bob"])
+    _ = write_bytes("bob", "x".repeat(300), 1s)
+    _ = send("ann", "start")
+    expect receive("bob").contains("Day 1 of 5")
+  })
+}
+
 test "whoever vanishes as the last plan is chosen, the rest see one ending" with scenarios {
   with_server(() => {
     gather("pool", ["ann", "bob", "cy", "di"])
