@@ -242,6 +242,32 @@ test "a player partway through a line that's too long still sees the sea begin" 
   })
 }
 
+test "wherever a line pauses, its player gets their news, and then one reply" with scenarios {
+  with_server(() => {
+    gather("pool", ["ann", "bob"])
+    _ = send("ann", "start")
+    _ = receive("bob")
+
+    // The command comes last, since the end of a long line mustn't be run as a line of its own.
+    size = each(6, 256, 257, 512, 513, 5000)
+    line = "make 2".pad_start(size) + "\r\n"
+    pause = each(1, size / 2, size, size + 1)
+    expect write_bytes("bob", line[..pause], 1s).bytes().is_empty()
+
+    _ = send("ann", "make 1")
+    expect receive("bob") == "ann has chosen.\n"
+
+    reply = write_bytes("bob", line[pause..], 1s).bytes().utf8_lossy()
+    if size <= 256 {
+      expect reply.starts_with("You will make 2 oxygen.\n")
+    } else {
+      expect reply == "That line is too long.\n"
+    }
+
+    expect send("bob", "look").starts_with("\n--- Day {if size <= 256 { 2 } else { 1 }} of 5")
+  })
+}
+
 test "whoever vanishes as the last plan is chosen, the rest see one ending" with scenarios {
   with_server(() => {
     gather("pool", ["ann", "bob", "cy", "di"])
