@@ -55,6 +55,7 @@ const help = """
   """
 
 const farewell = "You drift away.\n"
+const too_long = "That line is too long.\n"
 
 pub fn handle_connection(edit connection: listener.Connection) {
   connection.send(welcome)
@@ -70,7 +71,8 @@ fn wait_to_join(edit connection: listener.Connection) -> Membership? {
   loop {
     connection.mark_idle()
     line = connection.read_line(max_line_size) catch :too_long {
-      skip_long_line(edit connection)
+      connection.skip_line()
+      connection.send(too_long)
       continue
     }
 
@@ -90,22 +92,32 @@ fn wait_to_join(edit connection: listener.Connection) -> Membership? {
 }
 
 fn attend(edit connection: listener.Connection, membership: Membership) {
+  var is_in_long_line = false
   loop {
     outbox = membership.take_outbox()
     connection.send(outbox.text)
     if outbox.is_last { return }
 
     connection.mark_idle()
-    line = connection.read_line_or(
+    arrived = connection.read_line_or(
       max_line_size,
       membership.news(),
       () => membership.has_news(),
     ) catch :too_long {
-      skip_long_line(edit connection)
+      // It's dropped a piece at a time, since no news would be sent during `skip_line`.
+      connection.skip(max_line_size)
+      is_in_long_line = true
       continue
     }
 
-    match understand(edit connection, line else continue) else continue {
+    line = arrived else continue
+    if is_in_long_line {
+      is_in_long_line = false
+      connection.send(too_long)
+      continue
+    }
+
+    match understand(edit connection, line) else continue {
       :blank => {}
       :help => connection.send(help)
       :quit => return connection.send(farewell)
@@ -123,11 +135,6 @@ fn understand(edit connection: listener.Connection, line: [u8]) -> Command? {
     connection.send("{misread.advice}\n")
     return none
   }
-}
-
-fn skip_long_line(edit connection: listener.Connection) {
-  connection.skip_line()
-  connection.send("That line is too long.\n")
 }
 
 // The listener calls this whenever a connection ends, unless handle_connection returned normally.
