@@ -51,6 +51,14 @@ test "a name is taken until its mat leaves" with scenarios {
   })
 }
 
+test "no mat may be named you, which would pass for each of its friends" with scenarios {
+  with_server(() => {
+    gather("pool", ["ann"])
+    expect send("other", "join pool You").ends_with("and can't be \"you\".\n")
+    expect receive("ann") == ""
+  })
+}
+
 test "of six who join at once, five get in" with scenarios {
   with_server(() => {
     names = five_names + ["flo"]
