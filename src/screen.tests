@@ -1,4 +1,5 @@
 import random
+import ./command { Name }
 import ./day { Hint, Plan }
 import ./game { Game }
 import ./script { Mail, Script, Truth, any_script, unwrapped }
@@ -40,6 +41,21 @@ test "dusk tells each player of the hints and the fizzing, from their side" {
   expect morning(played.view(0), names)
     .contains("?? (your bay was refilled with 3 to 18, and has swallowed 0")
   expect morning(played.view(1), names).contains("ann         8 ########\n")
+}
+
+// Capitals mean nothing to a player, whose own are ignored.
+fn dusk_after_hint(to: day.Seat, mats: [Text]) -> Text {
+  var played = Game.new(:shallows, [18, 18, 18])
+  rest = Plan { made: 0 }
+  played.dusk([rest, Plan { made: 2, hint: Hint { to, bubbles: 2 } }, rest], [3, 3, 3])
+  dusk(played.view(0), mats).lower_ascii()
+}
+
+test "whichever of dusk's words a friend is named, a hint to them doesn't read as my own" {
+  for word in dusk_after_hint(0, names).words() {
+    mats: List<Text> = ["ann", "bob", Name.of(word) else continue]
+    expect dusk_after_hint(2, mats) != dusk_after_hint(0, mats)
+  }
 }
 
 test "players are told which way the current runs, and what it took" {
