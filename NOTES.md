@@ -21,8 +21,8 @@
 7. A friend who vanishes, stops reading or types nonsense can't break the party for the rest of us.
 
 ## Other rules
-- A name is 1 to 10 letters from a to z, and a party's name is 1 to 32 letters, digits or dashes.
-  Capitals are ignored. A line is at most 256 bytes, and a bad one gets advice.
+- A name is 1 to 10 letters from a to z, and can't be "you". A party's name is 1 to 32 letters,
+  digits or dashes. Capitals are ignored. A line is at most 256 bytes, and a bad one gets advice.
 - There are no accounts. Anyone who knows a party's name may join it between seas, and nothing stops
   one person from playing two mats. Nobody may join or watch during a sea.
 - Any player may start any sea, or stop it. After a win, `start` moves on to the next sea, and after

@@ -5,12 +5,13 @@ import ./sea { Sea }
 pub const max_name_size = 10  // A name has to fit under its column of rock.
 const max_party_name_size = 32
 
-// Friends see each other's names, so a name has nothing that could pass for the server's words.
+// Friends see each other's names, so a name is one plain word. It can't be "you", which is what the
+// screen calls its reader.
 pub type Name = Text where is_name(it)
 pub type PartyName = Text where is_party_name(it)
 
 fn is_name(text: Str) -> Bool {
-  1 <= text.size <= max_name_size and text.bytes.all(byte => byte is 'a'..='z')
+  1 <= text.size <= max_name_size and text.bytes.all(byte => byte is 'a'..='z') and text != "you"
 }
 
 fn is_party_name(text: Str) -> Bool {
@@ -60,7 +61,9 @@ pub fn parse(line: [u8]) -> Command fails Misread {
 }
 
 fn parse_name(word: Str) -> Name fails Misread {
-  Name.of(word) else fail Misread { advice: "A name is 1 to {max_name_size} letters, from a to z." }
+  Name.of(word) else fail Misread {
+    advice: "A name is 1 to {max_name_size} letters, from a to z, and can't be \"you\".",
+  }
 }
 
 fn parse_party_name(word: Str) -> PartyName fails Misread {
