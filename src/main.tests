@@ -1,7 +1,7 @@
 // These tests run the real main on a simulated network and clock, so a wait takes no time and a
 // race can be repeated.
 import tasks
-import server/scenarios { checkpoint, close, send_sigterm, wait, write_bytes }
+import server/scenarios { checkpoint, close, send_sigterm, wait, write_bytes, write_bytes_until }
 
 const five_names: List<Text> = ["ann", "bob", "cy", "di", "ed"]
 
@@ -199,6 +199,18 @@ test "a sea is called off when a player vanishes or stops it, and the rest play 
   })
 }
 
+// Starts and stops this many seas in one write, and returns all that its sender hears of them.
+fn flood(connection: Str, seas: Size) -> Text {
+  write_bytes_until(
+    connection,
+    "start 5\nstop\n".repeat(seas),
+    1m,
+    reply => reply.bytes().utf8_lossy().count("wants to stop") == seas,
+  )
+    .bytes()
+    .utf8_lossy()
+}
+
 test "a player who stops reading is dropped, and the rest hear everything and play on"
     with scenarios {
   with_server(() => {
@@ -380,6 +392,25 @@ test "a flood of commands doesn't drop a friend who is reading" with scenarios {
     gather("pool", ["ann", "bob"])
     replies = tasks.map(["bob", "ann"], name => {
       if name == "ann" { send(name, "start 5\nstop\n".repeat(300)) } else { receive(name) }
+    })
+
+    for reply in replies { expect reply.count("wants to stop") == 300 }
+  })
+}
+
+test "nor one whose link stalls for a second at a time" with scenarios {
+  with_server(() => {
+    gather("pool", ["ann", "bob"])
+    replies = tasks.map(["bob", "ann"], name => {
+      if name == "ann" { return flood(name, 300) }
+
+      var heard = ""
+      for _ in 0..40 {
+        wait(1s)
+        heard += receive(name)
+      }
+
+      heard
     })
 
     for reply in replies { expect reply.count("wants to stop") == 300 }
