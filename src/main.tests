@@ -416,3 +416,22 @@ test "nor one whose link stalls for a second at a time" with scenarios {
     for reply in replies { expect reply.count("wants to stop") == 300 }
   })
 }
+
+// In one second, 200 connections each try to join as one mat, repeat some commands, and quit.
+test "whatever a mat repeats, even by coming back, a friend hears under 20 KB of it a second"
+    with scenarios {
+  with_server(() => {
+    gather("pool", ["a", "b", "c", "d"].map(letter => letter.repeat(10)))
+    commands = each("", "start 5\n") + each("", "make 1\nlook\n") + each("", "stop\n")
+    visit = "join pool chatterbox\n{commands.repeat(each(1, 20))}quit"
+    (heard, _) = tasks.all(
+      () => write_bytes_until("aaaaaaaaaa", "", 1s, _ => false).bytes().size,
+      () => tasks.map_index(200, number => {
+        wait(5ms * number)
+        send("visitor {number}", visit)
+      }),
+    )
+
+    expect 0 < heard < 20_000
+  })
+}
