@@ -35,3 +35,5 @@
   their sender.
 - A morning has no time limit. A connection that's silent for 10 minutes before joining is closed,
   and so is one that falls 64 KB behind or won't read for a minute.
+- `join` and `start` each take a twentieth of a second, so that a flood of them doesn't make a friend
+  fall behind. One mat can still cause up to 20 KB of news a second.

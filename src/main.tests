@@ -216,7 +216,7 @@ test "a player who stops reading is dropped, and the rest hear everything and pl
   with_server(() => {
     gather("pool", ["ann", "bob", "cy"])
     for _ in 0..20 {
-      expect send("ann", "start 5\nstop\n".repeat(20)).count("wants to stop") == 20
+      expect flood("ann", 20).count("wants to stop") == 20
       expect receive("cy").count("wants to stop") == 20
     }
 
@@ -235,7 +235,7 @@ test "a player who stops reading is dropped, and the rest hear everything and pl
 test "a player who falls far behind is told so, and loses their seat" with scenarios {
   with_server(() => {
     gather("pool", ["ann", "bob"])
-    for _ in 0..20 { _ = send("ann", "start 5\nstop\n".repeat(20)) }
+    for _ in 0..20 { _ = flood("ann", 20) }
 
     reply = write_bytes("bob", "", 5s)
     expect reply.bytes().ends_with("the tide took you.\n") and reply.is_closed()
@@ -391,7 +391,8 @@ test "a flood of commands doesn't drop a friend who is reading" with scenarios {
   with_server(() => {
     gather("pool", ["ann", "bob"])
     replies = tasks.map(["bob", "ann"], name => {
-      if name == "ann" { send(name, "start 5\nstop\n".repeat(300)) } else { receive(name) }
+      if name == "ann" { return flood(name, 300) }
+      write_bytes_until(name, "", 20s, _ => false).bytes().utf8_lossy()
     })
 
     for reply in replies { expect reply.count("wants to stop") == 300 }

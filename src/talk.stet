@@ -7,6 +7,7 @@ import ./party { Refusal }
 import ./state { Membership }
 
 const max_line_size = 256
+const pace = 50ms  // No player notices this, and it keeps one seat's news under 20 KB a second.
 
 pub const options: listener.Options = listener.Options {
   idle_timeout: 10m,  // Long enough to read the rules before joining.
@@ -60,6 +61,7 @@ const too_long = "That line is too long.\n"
 pub fn handle_connection(edit connection: listener.Connection) {
   connection.send(welcome)
   membership = wait_to_join(edit connection) else return connection.send(farewell)
+  keep_pace()
 
   // A player may wait a long time for friends. TCP keepalive drops one who has gone.
   connection.idle_timeout = forever
@@ -122,12 +124,22 @@ fn attend(edit connection: listener.Connection, membership: Membership) {
       :help => connection.send(help)
       :quit => return connection.send(farewell)
       :join(_, _) => connection.send("You are already at a party.\n")
-      :act(action) => membership.act(action) catch Refusal(refusal) {
-        connection.send("{refusal.reason}\n")
+      :act(action) => {
+        if action is :start(_) {
+          connection.flush()
+          keep_pace()
+        }
+
+        membership.act(action) catch Refusal(refusal) { connection.send("{refusal.reason}\n") }
       }
     }
   }
 }
+
+// A sea makes only so much news, but a mat can join, or start a sea, as often as it likes. Each of
+// those waits here, or a flood of them would overflow its friends' outboxes. The mat holds its seat
+// as it waits, so more connections make it no faster.
+fn keep_pace() { _ = tasks.sleep(pace) }
 
 // People mistype, so a bad line gets advice, and doesn't close the connection.
 fn understand(edit connection: listener.Connection, line: [u8]) -> Command? {
