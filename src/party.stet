@@ -119,6 +119,16 @@ pub fn Party.act(edit self, name: Name, action: Action) fails Refusal {
     }
   }
 
+  // A sea only ends when it's stopped, or at dusk.
+  claim if old @round is some(was) and @round is none {
+    action is :stop or (action is :make(_, _) and is_last_to_choose(was, actor))
+  }
+
+  // Between seas, any of two or more players may start one.
+  claim if old @round is none and action is :start(chosen) and @guests.size >= 2 {
+    succeeds and @round is some(dealt) and dealt.game.sea == (chosen else old @next_sea)
+  }
+
   seat = @seat_of(name)
   match action {
     :look => @tell(seat, @look(seat))
@@ -152,6 +162,7 @@ fn Party.progress(self, playing: Round, seat: Seat) -> Text {
 
 fn Party.start(edit self, chosen: Sea) fails Refusal {
   claim fails == (old @round is not none or @guests.size < 2)
+  claim if succeeds { @round is some(playing) and playing.game.sea == chosen }
   claim @names() == (old self).names()
   claim if succeeds {
     every seat in 0..@guests.size { is_told(old self, self, seat, :start) }
@@ -198,6 +209,7 @@ fn Party.choose(edit self, seat: Seat, plan: Plan) fails Refusal {
   claim fails == (old @round is none)
   claim if fails { self == old self }
   claim if old @round is some(was) and @round is some(now) { is_choice(was, now, seat, plan) }
+  claim if old @round is some(was) and @round is none { is_last_to_choose(was, seat) }
   claim if succeeds {
     every other in 0..@guests.size {
       is_told(

@@ -84,11 +84,15 @@ spec fn Cue.is_for(self, mats: Int) -> Bool {
   }
 }
 
+spec fn is_last_to_choose(playing: Round, seat: Seat) -> Bool {
+  every other in 0..playing.game.mats() { other == seat or playing.plan_of(other) is not none }
+}
+
 // The mat at `seat` has chosen `plan`. If it was the last to choose, the day is played with
 // everyone's plans. Otherwise nothing else changes.
 spec fn is_choice(was: Round, now: Round, seat: Seat, plan: Plan) -> Bool {
   mats = was.game.mats()
-  if every other in 0..mats { other == seat or was.plan_of(other) is not none } {
+  if is_last_to_choose(was, seat) {
     now.game.days_played() == was.game.days_played() + 1 and every other in 0..mats {
       now.game.last_plan(other) == if other == seat { plan } else { was.plan_of(other) }
     }
