@@ -62,12 +62,13 @@ A morning looks like this to ann:
 - **The rock is written from a true record,** which has each day's plans, iron, rust and belches as
   they were played. Drawing and wording the rock and its account, and sending everyone the same one,
   are only tested.
-- **Every sea can be won in its days,** for two to five mats and every deal, by mats who go only by
-  their own view and what they remember of it. src/convention.stet has the way to do it, so don't
-  read that if you'd rather find your own. That the screen's text tells them enough is only tested.
+- **Every sea can be won in its days,** for two to five mats and every deal. src/convention.stet has
+  the way to do it, so don't read that if you'd rather find your own. Its mats are handed only their
+  own view and what they remember of it, but no claim says so. That they win without peeking, by the
+  screen's text alone, is only tested.
 - **You win exactly when every bay fizzes on the same day,** and otherwise play goes on until the
-  days run out, unless it's called off. That the festival follows a win, and nothing else, is only
-  tested.
+  days run out, unless it's called off. No command ends a sea but `stop` and a day's last choice.
+  That the festival follows a win, and nothing else, is only tested.
 - **No line, command or departure makes a party panic.** A refused command changes nothing. When
   someone leaves, the rest stay, and any two or more may start again. That whoever acts or leaves is
   at the party is checked at run time. This doesn't cover running out of memory, or the connections

@@ -150,7 +150,7 @@ pub fn Game.call_off(edit self) {
   @ending = :called_off
 }
 
-// What anyone could see a mat do. How much it made stays secret, and so does how much escaped,
+// What anyone could see a mat do. How much it made is left out, and so is how much escaped,
 // which would tell it how much iron it had.
 pub data Sighting { hint: Hint?, fizzed: Bool }
 
