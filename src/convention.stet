@@ -1,86 +1,37 @@
-// The proof that every sea can be won, by mats who go only by what they're shown. The server never
-// runs this, and leaves players to find a convention of their own.
-//
-// Split the sea's range of iron into nine steps. On the first two days, each mat tells the next one
-// its step, as two digits from 1 to 3. Then it rusts all the iron that it's sure to have, and on
-// the last day it makes all that it can.
-import ./day { Current, Hint, Plan, inflow, max_oxygen, are_valid }
-import ./game { Belch, Game, View, is_deal }
+// The proof that every sea can be won, by mats who follow the custom and so go only by what they're
+// shown. The server never runs this.
+import ./custom
+import ./day { Current, Hint, Plan, inflow, are_valid }
+import ./diary { Diary }
+import ./game { Belch, Game, is_deal }
 import ./sea { Sea }
 
 const talking_days = 2
-
-// What a mat keeps while it's talking. With a hint of 3 on top, two such days rust at most 10 iron,
-// which every bay has.
 const kept_while_talking = 2
 
-type Step = Int where 0 <= it < 9
+spec fn step_size(sea: Sea) -> Int { (sea.most_iron - sea.least_iron) / 9 + 1 }
 
-type Memory { friend_step: Step = 0, own_step: Step = 0 }
-
-fn step_size(sea: Sea) -> Int { (sea.most_iron - sea.least_iron) / 9 + 1 }
-
-fn next_seat(seat: Int, mats: Int) -> Int {
+spec fn next_seat(seat: Int, mats: Int) -> Int {
   if seat == mats - 1 { 0 } else { seat + 1 }
 }
 
-fn previous_seat(seat: Int, mats: Int) -> Int {
+spec fn previous_seat(seat: Int, mats: Int) -> Int {
   if seat == 0 { mats - 1 } else { seat - 1 }
 }
 
-fn digit_heard(view: View) -> Int {
-  day.size_of(view.yesterday[previous_seat(view.seat, view.iron.size)].hint) - 1
-}
-
-fn learn(memory: Memory, view: View) -> Memory {
-  match view.days_played {
-    0 => {
-      iron = view.iron[next_seat(view.seat, view.iron.size)] else panic("a friend's iron is shown")
-      Memory { friend_step: (iron - view.sea.least_iron) / step_size(view.sea) }
-    }
-    1 => Memory { ..memory, own_step: 3 * digit_heard(view) }
-    2 => Memory { ..memory, own_step: memory.own_step + digit_heard(view) }
-    else => memory
-  }
-}
-
-fn choose(memory: Memory, view: View) -> Plan {
-  if view.days_played < talking_days {
-    digit = if view.days_played == 0 { memory.friend_step / 3 } else { memory.friend_step % 3 }
-    hint = Hint { to: next_seat(view.seat, view.iron.size), bubbles: digit + 1 }
-    return Plan { made: kept_while_talking + hint.bubbles, hint }
-  }
-
-  if view.days_played == view.sea.days - 1 { return Plan { made: max_oxygen } }
-
-  sure_iron = view.sea.least_iron + memory.own_step * step_size(view.sea) - view.soaked
-  Plan { made: sure_iron.clamp(0, max_oxygen) }
-}
-
-// Each mat is given only its own view and its own memory.
-fn play_day(edit played: Game, edit memories: List<Memory>, deal: [Size], belch: Belch) {
-  proved require is_on_track(played, memories, deal)
+// Each mat is given only its own diary.
+fn play_day(edit played: Game, edit diaries: List<Diary>, deal: [Size], belch: Belch) {
+  proved require is_on_track(played, diaries, deal)
   claim played.sea == (old played).sea and played.days_played() == (old played).days_played() + 1
   claim if played.days_played() == played.sea.days {
     played.ending == :won
   } else {
-    is_on_track(played, memories, deal)
+    is_on_track(played, diaries, deal)
   }
 
   mats = played.mats()
-  var plans = List<Plan>(), learned = List<Memory>()
-  for seat, memory in memories {
-    invariant plans.size == seat and learned.size == seat
-    invariant every done in 0..seat {
-      knows_enough(learned[done], played.sea, deal, done, played.days_played())
-        and is_as_agreed(plans[done], played, deal, done)
-    }
-
-    view = played.view(seat)
-    updated = learn(memory, view)
-    learned.push(updated)
-    plans.push(choose(updated, view))
-  }
+  plans = diaries.map(each => custom.choose(each))
+  prove every seat in 0..mats { is_as_agreed(plans[seat], played, deal, seat) }
 
   spec current = played.sea.current_on(played.days_played() + 1)
   prove every bay in 0..mats {
@@ -97,27 +48,30 @@ fn play_day(edit played: Game, edit memories: List<Memory>, deal: [Size], belch:
     }
   }
 
-  memories = learned
   played.dusk(plans, List.filled(mats, belch))
+  if played.ending is none {
+    for seat in 0..mats { diaries[seat].add(played.view(seat)) }
+  }
 }
 
-// Plays a whole sea by the convention, and returns whether the mats won.
+// Plays a whole sea by the custom, and returns whether the mats won.
 pub fn wins(sea: Sea, deal: [Size], belch: Belch) -> Bool {
   proved require is_deal(sea, deal)
   claim result
   claim never panics
   claim terminates
 
-  var played = Game.new(sea, deal), memories = List.filled(deal.size, Memory {})
+  var played = Game.new(sea, deal)
+  var diaries = List.filled_by(deal.size, seat => Diary.new(played.view(seat)))
   for days in 0..sea.days {
     invariant played.sea == sea and played.days_played() == days
     invariant if days == sea.days {
       played.ending == :won
     } else {
-      is_on_track(played, memories, deal)
+      is_on_track(played, diaries, deal)
     }
 
-    play_day(edit played, edit memories, deal, belch)
+    play_day(edit played, edit diaries, deal, belch)
   }
 
   played.ending == :won
@@ -136,13 +90,17 @@ spec fn digit_for(sea: Sea, iron: Int, days_played: Int) -> Int {
 
 spec fn dealt(deal: [Size], seat: Int) -> Int { deal.get(seat) else 0 }
 
-// What a mat remembers once it has seen the morning after `days_played` days.
-spec fn knows_enough(memory: Memory, sea: Sea, deal: [Size], seat: Int, days_played: Int) -> Bool {
-  own_step = step_of(sea, dealt(deal, seat))
-  friend = if seat == deal.size - 1 { 0 } else { seat + 1 }
-  (if days_played >= 0 { memory.friend_step == step_of(sea, dealt(deal, friend)) })
-    and (if days_played == 1 { memory.own_step == own_step / 3 * 3 })
-    and (if days_played >= 2 { memory.own_step == own_step })
+// The diary has the iron that the next mat was dealt, and the right hints from the one before.
+spec fn knows_enough(diary: Diary, sea: Sea, deal: [Size], seat: Int) -> Bool {
+  friend = next_seat(seat, deal.size)
+  guide = previous_seat(seat, deal.size)
+  diary.views[0].iron.get(friend) is some(some(iron))
+    and iron == dealt(deal, friend)
+    and every at in 1..=talking_days {
+      if diary.views.get(at) is some(view) {
+        is_agreed_hint(view.yesterday.get(guide)?.hint, sea, deal, guide, at - 1)
+      }
+    }
 }
 
 spec fn is_agreed_hint(hint: Hint?, sea: Sea, deal: [Size], seat: Int, days_played: Int) -> Bool {
@@ -165,20 +123,19 @@ spec fn is_as_agreed(plan: Plan, played: Game, deal: [Size], seat: Int) -> Bool 
 }
 
 // Nobody has fizzed, everyone has heard what they should have, and no bay is behind schedule.
-spec fn is_on_track(played: Game, memories: [Memory], deal: [Size]) -> Bool {
+spec fn is_on_track(played: Game, diaries: [Diary], deal: [Size]) -> Bool {
   sea = played.sea
   days = played.days_played()
   is_deal(sea, deal)
     and played.ending is none
     and played.mats() == deal.size
-    and memories.size == deal.size
+    and diaries.size == deal.size
     and every seat in 0..deal.size {
       soaked = played.soaked_at(seat)
       played.iron_at(seat) + soaked == deal[seat]
-        and knows_enough(memories[seat], sea, deal, seat, days - 1)
-        and (if 1 <= days <= talking_days {
-          is_agreed_hint(played.last_hint(seat), sea, deal, seat, days - 1)
-        })
+        and diaries[seat].today() == played.view(seat)
+        and not diaries[seat].today().was_refilled
+        and knows_enough(diaries[seat], sea, deal, seat)
         and if days <= talking_days {
           3 * days <= soaked <= 5 * days
         } else {

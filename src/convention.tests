@@ -1,6 +1,6 @@
 import random
 import ./command
-import ./game { Sighting }
+import ./game { Sighting, View }
 import ./party { Party }
 import ./script { RiggedLuck, five_names }
 
@@ -30,7 +30,7 @@ fn read_view(text: Str, sea: Sea, names: [Text], seat: Int) -> View {
     iron: names.map(name => Size.of(try number_after(morning, "\n  {name} "))),
     soaked: number_after(morning, "has swallowed") else panic("nothing swallowed"),
     was_refilled: morning.contains("refilled"),
-    yesterday: names.map(name => Sighting {
+    yesterday: names.filter(_ => evening.contains("Dusk falls")).map(name => Sighting {
       hint: number_after(evening, "{name} sends YOU").map(bubbles => Hint { to: seat, bubbles }),
       fizzed: false,
     }),
@@ -55,12 +55,13 @@ test "it also wins at a real party, by reading the screen and typing commands" (
     party.act(names[0], :start(sea))
   }
 
-  var memories = List.filled(names.size, Memory {})
-  for _ in 0..sea.days {
+  var diaries = List<Diary>()
+  for days_played in 0..sea.days {
     for seat, text in names.map(name => party.take_outbox(name).text) {
       view = read_view(text, sea, names, seat)
-      memories[seat] = learn(memories[seat], view)
-      :act(action) = command.parse(typed(choose(memories[seat], view), names)) else panic("no move")
+      if days_played == 0 { diaries.push(Diary.new(view)) } else { diaries[seat].add(view) }
+      line = typed(custom.choose(diaries[seat]), names)
+      :act(action) = command.parse(line) else panic("no move")
       party.act(names[seat], action)
     }
   }

@@ -67,10 +67,6 @@ pub spec fn Game.last_plan(self, seat: Int) -> Plan? {
   (try (try @layers.last()).bands.get(seat)).plan
 }
 
-pub spec fn Game.last_hint(self, seat: Int) -> Hint? {
-  (try (try @layers.last()).bands.get(seat)).plan.hint
-}
-
 pub fn Game.new(sea: Sea, iron: [Size]) -> Game {
   proved require is_deal(sea, iron)
 
