@@ -22,7 +22,7 @@ fn is_party_name(text: Str) -> Bool {
 pub type Command = blank | help | quit | join(party: PartyName, name: Name) | act(Action)
 
 // What a player can do once they're at a party.
-pub type Action = look | start(Sea?) | stop | make(Oxygen, Gift?)
+pub type Action = look | custom | start(Sea?) | stop | make(Oxygen, Gift?)
 
 // A hint as it's typed.
 pub data Gift { friend: Name, bubbles: Bubbles }
@@ -47,6 +47,7 @@ pub fn parse(line: [u8]) -> Command fails Misread {
     ["join", party, name] => :join(parse_party_name(party), parse_name(name))
     ["join", ..] => fail Misread { advice: "Name a party and yourself, as in: join tidepool ann" }
     ["look"] => :act(:look)
+    ["custom"] => :act(:custom)
     ["start"] => :act(:start(none))
     ["start", number] => :act(:start(parse_sea(number)))
     ["stop"] => :act(:stop)

@@ -42,11 +42,11 @@ pub fn choose(diary: Diary) -> Plan {
 
   today = diary.today()
   if today.days_played < talking_days {
-    friend = if diary.seat() == diary.mats() - 1 { 0 } else { diary.seat() + 1 }
-    dealt = diary.views[0].iron[friend] else panic("a friend's iron is shown")
+    pupil = if diary.seat() == diary.mats() - 1 { 0 } else { diary.seat() + 1 }
+    dealt = diary.views[0].iron[pupil] else panic("a friend's iron is shown")
     step = step_of(today.sea, dealt)
     bubbles = if today.days_played == 0 { first_hint(step) } else { second_hint(step) }
-    return Plan { made: kept_while_talking + bubbles, hint: Hint { to: friend, bubbles } }
+    return Plan { made: kept_while_talking + bubbles, hint: Hint { to: pupil, bubbles } }
   }
 
   if today.days_played == today.sea.days - 1 { return Plan { made: max_oxygen } }
@@ -74,3 +74,47 @@ fn heard(view: View) -> Bubbles {
   guide = if view.seat == 0 { view.yesterday.size - 1 } else { view.seat - 1 }
   if view.yesterday[guide].hint is some(hint) and hint.to == view.seat { hint.bubbles } else { 1 }
 }
+
+// The same rules, in words for a newcomer.
+pub fn explain(sea: Sea) -> Text {
+  claim never panics
+
+  var irons = "", first_hints = "", second_hints = "", targets = ""
+  for step in 0..=last_step(sea) {
+    least = least_in(sea, step)
+    most = min(least + step_size(sea) - 1, sea.most_iron)
+    irons += cell(if least == most { "{least}" } else { "{least}-{most}" })
+    first_hints += cell("{first_hint(step)}")
+    second_hints += cell("{second_hint(step)}")
+    targets += cell("{least}")
+  }
+
+  """
+    THE CUSTOM, with the numbers for sea {sea.number()}, {sea.title}
+    Wild mats always play like this. If everyone does, you win. Each morning lists
+    the mats in a ring, so the top one comes after the bottom one. Your PUPIL is the
+    mat listed just after you, and your GUIDE is the one just before you.
+
+      Iron on day 1{irons}
+      First hint   {first_hints}
+      Second hint  {second_hints}
+      Target       {targets}
+
+    Day 1: Find your pupil's iron in the top row, and remember that column. Send
+      your pupil its first hint, and make {kept_while_talking} more than you send. So to send bob a
+      hint of 3, type: make {kept_while_talking + 3} send bob 3
+    Day 2: Send your pupil that same column's second hint, and again make {kept_while_talking} more
+      than you send.
+    Days 3 to {sea.days - 1}: Send no hints. Find the column with the two hints that your guide
+      sent YOU on days 1 and 2, and ignore what any current took. From its target,
+      subtract what your bay has swallowed, which each morning shows by your ??.
+      Make that much, but at most {max_oxygen} and at least 0. If that's 4, type: make 4
+    Day {sea.days}: Make {max_oxygen}, with no hint.
+
+    If someone strays: a missing hint counts as 1, and hints that fit no column mean
+    the last column. Once your bay has been refilled, your target is {least_belch}.
+
+    """
+}
+
+fn cell(text: Str) -> Text { text.pad_start(7) }

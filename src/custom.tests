@@ -1,4 +1,8 @@
-import ./game { Game }
+import random
+import ./game { Belch, Game }
+import ./newcomer
+import ./screen
+import ./script { any_script }
 
 // What the first of three mats chooses on the morning after these days. It makes nothing itself.
 fn choice_after(sea: Sea, deal: [Size], days: [(Plan, Plan)]) -> Plan {
@@ -47,4 +51,30 @@ test "a mat whose bay was refilled is only sure of the least belch" {
   expect choice_after(:shallows, [10, 18, 18], days) == Plan { made: 3 }
   expect choice_after(:shallows, [10, 18, 18], days + days[..1] + [(rest, rest)])
     == Plan { made: 5 }
+}
+
+test "the custom fits 24 lines of 80 columns" {
+  lines = explain(each(Sea.all)).lines().map(line => Text(line))
+  expect lines.size <= 24
+  for line in lines { expect line.size <= 80 }
+}
+
+test "whatever anyone does, a wild mat chooses just what the custom's text says" (seed: u64) {
+  var rng = random.new(seed)
+  sea = Sea.all[rng.below(Sea.all.size)]
+  played = any_script(edit rng, sea, 2 + rng.below(4))
+  names = played.names.map(name => Text(name))
+  seat = rng.below(names.size)
+  var game = Game.new(sea, played.deal.map(iron => Size(iron)))
+  var diary = Diary.new(game.view(seat)), seen = ""
+  for at, truth in played.truths() {
+    seen += screen.morning(game.view(seat), names)
+    plan = choose(diary)
+    hint = plan.hint.map(sent => " send {names[sent.to]} {sent.bubbles}") else ""
+    expect "make {plan.made}{hint}" == newcomer.next_line(explain(sea), seen)
+
+    game.dusk(truth.plans, played.days[at].belches.map(iron => Belch(iron)))
+    seen += screen.dusk(game.view(seat), names)
+    if game.ending is none { diary.add(game.view(seat)) }
+  }
 }

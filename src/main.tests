@@ -353,6 +353,7 @@ test "nothing typed by a friend or a stranger reaches a player but that a plan w
 
     for line in [
       "make 1", "make 2 send bob 1", "make 9", "make 3 send di 1", "look", "help", "start",
+      "custom",
       "join pool bob", "", "bob has 12",
     ] {
       _ = send("ann", line)
@@ -434,5 +435,21 @@ test "whatever a mat repeats, even by coming back, a friend hears under 20 KB of
     )
 
     expect 0 < heard < 20_000
+  })
+}
+
+test "custom has the numbers for the sea being played, or else the next one" with scenarios {
+  with_server(() => {
+    expect send("ann", "custom").ends_with("First join a party, as in: join tidepool ann\n")
+    gather("pool", ["ann", "bob"])
+    expect send("ann", "custom").starts_with("THE CUSTOM, with the numbers for sea 1,")
+    expect receive("bob") == ""
+
+    _ = send("ann", "start 5")
+    expect send("ann", "custom").starts_with("THE CUSTOM, with the numbers for sea 5,")
+    _ = send("ann", "stop")
+    _ = send("ann", "start 1")
+    _ = win_by_cheating(["ann", "bob"], 5)
+    expect send("ann", "custom").starts_with("THE CUSTOM, with the numbers for sea 2,")
   })
 }

@@ -2,6 +2,7 @@
 part party_secrecy
 
 import ./command { Action, Gift, Name }
+import ./custom
 import ./day { Hint, Oxygen, Plan, Seat, max_mats, min_mats }
 import ./festival
 import ./game { Record, View }
@@ -94,6 +95,8 @@ pub fn Party.act(edit self, name: Name, action: Action) fails Refusal {
       match action {
         :look =>
           is_told(old self, self, seat, if seat == actor { :own_look } else { :friend_looks })
+        :custom =>
+          is_told(old self, self, seat, if seat == actor { :own_custom } else { :friend_looks })
         :start(_) => is_told(old self, self, seat, :start)
         :stop => @round is none
         :make(made, gift) if seat == actor => is_told(old self, self, seat, :own_choice(Plan {
@@ -132,6 +135,7 @@ pub fn Party.act(edit self, name: Name, action: Action) fails Refusal {
   seat = @seat_of(name)
   match action {
     :look => @tell(seat, @look(seat))
+    :custom => @tell(seat, custom.explain(@round?.game.sea else @next_sea))
     :start(chosen) => @start(chosen else @next_sea)
     :stop => {
       if @round is none { fail not_at_sea() }

@@ -6,7 +6,7 @@ part of party
 data Sight { view: View, own_plan: Plan?, has_chosen: List<Bool> }
 
 // All that one mat may know of a command.
-type Cue = start | own_look | friend_looks | own_choice(Plan) | choice_by(Seat)
+type Cue = start | own_look | own_custom | friend_looks | own_choice(Plan) | choice_by(Seat)
 
 fn sight(playing: Round, seat: Seat) -> Sight {
   proved require seat < playing.game.mats()
@@ -42,6 +42,7 @@ fn Outbox.after(self, cue: Cue, was: Sight, now: Sight, names: [Text]) -> Outbox
     :start => @plus(screen.arrival(now.view.sea)).plus(screen.morning(now.view, names))
     :own_look =>
       @plus(screen.morning(now.view, names) + screen.progress(now.own_plan, now.has_chosen, names))
+    :own_custom => @plus(custom.explain(now.view.sea))
     :friend_looks => self
     :own_choice(plan) => {
       var has_chosen = copy was.has_chosen

@@ -50,6 +50,7 @@ const help = """
     make 4               make 4 oxygen today (you may change it until dusk)
     make 4 send bob 2    the same, but 2 of those bubbles go to bob
     look                 see the bays again, or the seas that you could play
+    custom               learn how wild mats play, which wins if everyone does it
     stop                 call off this sea, for everyone
     quit                 drift away
 
