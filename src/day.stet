@@ -11,8 +11,10 @@ pub type Bubbles = Int where 1 <= it <= max_hint
 
 pub data Hint { to: Seat, bubbles: Bubbles }
 
-// What a mat chooses in the morning. The hint comes out of what it makes.
-pub data Plan { made: Oxygen, hint: Hint? = none } where size_of(hint) <= made
+// What a mat chooses in the morning. The hint comes out of what it makes. `is_wild` is for the
+// rock, which tells whether a wild mat chose it.
+pub data Plan { made: Oxygen, hint: Hint? = none, is_wild: Bool = false }
+  where size_of(hint) <= made
 
 pub fn size_of(hint: Hint?) -> Int { hint?.bubbles else 0 }
 

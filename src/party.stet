@@ -177,7 +177,7 @@ fn Party.start(edit self, chosen: Sea) fails Refusal {
     fail Refusal { reason: "One mat is no party. Wait for a friend." }
   }
 
-  dealt = Round.deal(chosen, @guests.size)
+  dealt = Round.deal(chosen, @are_wild())
   @tell_everyone(screen.arrival(chosen))
   @show_morning(dealt)
   @round = dealt
@@ -230,7 +230,7 @@ fn Party.choose(edit self, seat: Seat, plan: Plan) fails Refusal {
   playing.choose(seat, plan)
   @tell(seat, @progress(playing, seat))
 
-  if playing.end_day() { return @begin_night(playing) }
+  if playing.end_day(@are_wild()) { return @begin_night(playing) }
 
   // A change of mind isn't announced, or players could signal by repeating it.
   if is_first_choice { @tell_others(seat, "{@guests[seat].name} has chosen.\n") }
@@ -342,6 +342,8 @@ pub fn Party.take_outbox(edit self, name: Name) -> Outbox {
 }
 
 fn Party.names(self) -> List<Name> { @guests.map(guest => guest.name) }
+
+fn Party.are_wild(self) -> List<Bool> { @guests.map(_ => false) }
 
 fn Party.roll_call(self) -> Text { "Here: {@names().join(", ")}." }
 

@@ -3,7 +3,7 @@ import unicode
 import ./day { Band, Layer }
 import ./game { Record }
 import ./ledger
-import ./prose { bubbles, listed, paragraph }
+import ./prose { bubbles, listed, marked, paragraph }
 
 const column_width = 13
 const margin = "        "
@@ -82,7 +82,7 @@ fn story(record: Record, at: Int, names: [Text]) -> Text {
   current = record.sea.current_on(at + 1)
   var deeds = List<Text>(), carried = 0
   for seat, band in layer.bands {
-    var deed = "{names[seat]} made {band.plan.made}"
+    var deed = "{marked(names[seat], band.plan.is_wild)} made {band.plan.made}"
     if band.plan.hint is some(hint) {
       deed += " and sent {names[hint.to]} {hint.bubbles}"
       carried += current.carried(hint)

@@ -173,3 +173,12 @@ test "lone fizzes on the last day are each retold with their own belch" {
     "1 bubble from bob, and belched 7 iron. The volcano gulped 1 bubble from cy, and belched 9 iron."
   )
 }
+
+test "the account marks each plan that a wild mat chose" {
+  var played = Game.new(:shallows, [18, 18])
+  played.dusk([Plan { made: 1 }, Plan { made: 2 }], [3, 3])
+  played.dusk([Plan { made: 3 }, Plan { made: 4, is_wild: true }], [3, 3])
+  played.call_off()
+  expect played.retold(["ann", "bob"])
+    .contains("  Day 1: ann made 1; bob made 2.\n  Day 2: ann made 3; bob (wild) made 4.\n")
+}

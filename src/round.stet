@@ -1,32 +1,62 @@
-// A game as it's being played: the luck of the deal, and the plans that wait for dusk.
+// A game as it's being played: the luck of the deal, what each seat has been shown, and the plans
+// that wait for dusk.
+import ./custom
 import ./day { Plan, Seat, max_mats, min_mats }
+import ./diary { Diary }
 import ./game { Belch, Game, least_belch, most_belch }
 import ./sea { Sea }
 
-pub type Round { pub readonly game: Game, plans: List<Plan?> }
-  claim @plans.size == @game.mats()
+pub type Round { pub readonly game: Game, diaries: List<Diary>, plans: List<Plan?> }
+  claim @plans.size == @game.mats() and @diaries.size == @game.mats()
+  claim every seat, diary in @diaries {
+    diary.seat() == seat
+      and diary.mats() == @game.mats()
+      and if @game.ending is none { diary.today() == @game.view(seat) }
+  }
+  // A wild mat's plan is worked out from its own seat's diary, and nothing else.
+  claim every seat, chosen in @plans {
+    if chosen is some(plan) and plan.is_wild { plan == wild_plan(@diaries[seat]) }
+  }
   claim every seat, chosen in @plans {
     if chosen is some(plan) and plan.hint is some(hint) {
       hint.to < @plans.size and hint.to != seat
     }
   }
 
-pub fn Round.deal(sea: Sea, mats: Int) -> Round {
-  require min_mats <= mats <= max_mats
-  claim result.game.sea == sea and result.game.mats() == mats
+fn wild_plan(diary: Diary) -> Plan { Plan { ..custom.choose(diary), is_wild: true } }
+
+// The wild mats have chosen, and the people have yet to.
+pub spec fn Round.is_at_dawn(self, are_wild: [Bool]) -> Bool {
+  are_wild.size == @plans.size and every seat, chosen in @plans {
+    if are_wild[seat] { chosen is some(plan) and plan.is_wild } else { chosen is none }
+  }
+}
+
+// `are_wild` has an item for each seat.
+pub fn Round.deal(sea: Sea, are_wild: [Bool]) -> Round {
+  require min_mats <= are_wild.size <= max_mats
+  claim result.game.sea == sea and result.game.mats() == are_wild.size
   claim result.game.ending is none and result.game.days_played() == 0
-  claim every plan in result.plans { plan is none }
+  claim result.is_at_dawn(are_wild)
 
   // Each bay has a draw of its own over the whole range, so the others' iron tells nothing of it.
-  claim Random.below.calls.size == mats
+  claim Random.below.calls.size == are_wild.size
   claim every seat, draw in Random.below.calls {
     draw.args.n == sea.most_iron - sea.least_iron + 1
       and draw.result == result.game.iron_at(seat) - sea.least_iron
   }
 
   var iron = List<Size>()
-  for _ in 0..mats { iron.push(random_between(sea.least_iron, sea.most_iron)) }
-  Round { game: Game.new(sea, iron), plans: List.filled(mats, none) }
+  for _ in are_wild { iron.push(random_between(sea.least_iron, sea.most_iron)) }
+  dealt = Game.new(sea, iron)
+  diaries = List.filled_by(are_wild.size, seat => Diary.new(dealt.view(seat)))
+  Round { game: dealt, plans: plans_at_dawn(diaries, are_wild), diaries }
+}
+
+fn plans_at_dawn(diaries: [Diary], are_wild: [Bool]) -> List<Plan?> {
+  proved require diaries.size == are_wild.size
+
+  List.filled_by(diaries.size, seat => if are_wild[seat] { wild_plan(diaries[seat]) } else { none })
 }
 
 fn random_between(least: Size, most: Size) -> Int {
@@ -49,13 +79,13 @@ pub fn Round.who_has_chosen(self) -> List<Bool> {
   @plans.map(plan => plan is not none)
 }
 
-// A mat may change its plan until the last one has chosen.
+// A person may change their plan until the last one has chosen.
 pub fn Round.choose(edit self, seat: Seat, plan: Plan) {
-  proved require seat < @game.mats()
+  proved require seat < @game.mats() and not plan.is_wild
   require if plan.hint is some(hint) { hint.to < @plans.size and hint.to != seat }
 
   // Choosing changes nothing that anyone is shown of the sea.
-  claim @game == old @game
+  claim @game == old @game and @diaries == old @diaries
   claim every other, chosen in @plans {
     if other == seat { chosen == plan } else { chosen == (old @plans)[other] }
   }
@@ -64,16 +94,25 @@ pub fn Round.choose(edit self, seat: Seat, plan: Plan) {
 }
 
 // Returns false, and does nothing, if someone has yet to choose.
-pub fn Round.end_day(edit self) -> Bool {
-  proved require @game.ending is none
+pub fn Round.end_day(edit self, are_wild: [Bool]) -> Bool {
+  proved require @game.ending is none and are_wild.size == @game.mats()
   claim result == (old @plans).all(plan => plan is not none)
   claim if not result { self == old self }
 
   // The day is played once, with each mat's latest plan, and no plan carries over.
   claim if result {
-    @game.days_played() == (old @game).days_played() + 1 and every seat, chosen in old @plans {
-      @game.last_plan(seat) == chosen and @plans[seat] is none
-    }
+    @game.days_played() == (old @game).days_played() + 1
+      and every seat, chosen in old @plans { @game.last_plan(seat) == chosen }
+  }
+
+  claim if result and @game.ending is none { @is_at_dawn(are_wild) }
+  claim if result and @game.ending is not none {
+    every plan in @plans { plan is none }
+  }
+
+  // Each diary gains its seat's view of the new morning, and nothing else.
+  claim if result and @game.ending is none {
+    every seat, diary in old @diaries { @diaries[seat].views == diary.views + [@game.view(seat)] }
   }
 
   // Like the deal, each belch is a draw of its own over the whole range.
@@ -98,6 +137,11 @@ pub fn Round.end_day(edit self) -> Bool {
 
   @game.dusk(plans, belches)
   @plans = List.filled(plans.size, none)
+  if @game.ending is none {
+    for seat in 0..plans.size { @diaries[seat].add(@game.view(seat)) }
+    @plans = plans_at_dawn(@diaries, are_wild)
+  }
+
   true
 }
 
