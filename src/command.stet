@@ -19,7 +19,14 @@ fn is_party_name(text: Str) -> Bool {
     and text.bytes.all(byte => byte is 'a'..='z' | '0'..='9' | '-')
 }
 
-pub type Command = blank | help | quit | join(party: PartyName, name: Name) | act(Action)
+pub type Command =
+  | blank
+  | help
+  | quit
+  | join(party: PartyName, name: Name)
+  | invite(Name)
+  | dismiss(Name)
+  | act(Action)
 
 // What a player can do once they're at a party.
 pub type Action = look | custom | start(Sea?) | stop | make(Oxygen, Gift?)
@@ -46,6 +53,10 @@ pub fn parse(line: [u8]) -> Command fails Misread {
     ["quit"] => :quit
     ["join", party, name] => :join(parse_party_name(party), parse_name(name))
     ["join", ..] => fail Misread { advice: "Name a party and yourself, as in: join tidepool ann" }
+    ["invite", name] => :invite(parse_name(name))
+    ["invite", ..] => fail Misread { advice: "Name one wild mat, as in: invite moss" }
+    ["dismiss", name] => :dismiss(parse_name(name))
+    ["dismiss", ..] => fail Misread { advice: "Name one mat, as in: dismiss moss" }
     ["look"] => :act(:look)
     ["custom"] => :act(:custom)
     ["start"] => :act(:start(none))

@@ -9,6 +9,13 @@ expect parse("join {"p".repeat(32)} ann") == :join("p".repeat(32), "ann")
 expect parse("join {"p".repeat(33)} ann") fails Misread { .. }
 expect parse("join tidepool") fails Misread { .. }
 
+expect parse("Invite Moss") == :invite("moss")
+expect parse("dismiss moss") == :dismiss("moss")
+
+expect parse(each("invite", "invite you", "invite a b", "dismiss", "dismiss 7")) fails Misread {
+  ..,
+}
+
 expect parse("start") == :act(:start(none))
 expect parse("start 2") == :act(:start(:lagoon))
 expect parse(each("start 0", "start 99", "start -1", "start x")) fails Misread { .. }

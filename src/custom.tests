@@ -68,7 +68,7 @@ test "whatever anyone does, a wild mat chooses just what the custom's text says"
   var game = Game.new(sea, played.deal.map(iron => Size(iron)))
   var diary = Diary.new(game.view(seat)), seen = ""
   for at, truth in played.truths() {
-    seen += screen.morning(game.view(seat), names)
+    seen += screen.morning(game.view(seat), names, names.map(_ => rng.below(2) == 0))
     plan = choose(diary)
     hint = plan.hint.map(sent => " send {names[sent.to]} {sent.bubbles}") else ""
     expect "make {plan.made}{hint}" == newcomer.next_line(explain(sea), seen)

@@ -2,6 +2,8 @@
 // race can be repeated.
 import tasks
 import server/scenarios { checkpoint, close, send_sigterm, wait, write_bytes, write_bytes_until }
+import ./newcomer
+import ./script { unwrapped }
 
 const five_names: List<Text> = ["ann", "bob", "cy", "di", "ed"]
 
@@ -84,8 +86,8 @@ test "nonsense gets advice, and reaches nobody else" with scenarios {
 
 // Reads a friend's iron off the latest morning in `text`.
 fn iron_shown(text: Str, name: Str) -> Int? {
-  row = try text.lines().last_where(line => line.starts_with("  {name}  "))
-  (try row.words().get(1)).to_int()
+  rest = try text.lines().filter_map(line => line.strip_prefix("  {name} ")).last()
+  (try rest.words().first()).to_int()
 }
 
 // Plays a sea that has just been started to its last day, and wins. Like friends who shout across
@@ -353,7 +355,7 @@ test "nothing typed by a friend or a stranger reaches a player but that a plan w
 
     for line in [
       "make 1", "make 2 send bob 1", "make 9", "make 3 send di 1", "look", "help", "start",
-      "custom",
+      "custom", "invite moss", "dismiss bob",
       "join pool bob", "", "bob has 12",
     ] {
       _ = send("ann", line)
@@ -451,5 +453,100 @@ test "custom has the numbers for the sea being played, or else the next one" wit
     _ = send("ann", "start 1")
     _ = win_by_cheating(["ann", "bob"], 5)
     expect send("ann", "custom").starts_with("THE CUSTOM, with the numbers for sea 2,")
+  })
+}
+
+test "wild mats are seated at the end of the ring, under the usual rules" with scenarios {
+  with_server(() => {
+    expect send("ann", "invite moss").ends_with("First join a party, as in: join tidepool ann\n")
+    gather("pool", ["ann"])
+    expect send("ann", "invite moss").starts_with("moss drifts in. Here: ann, moss (wild).\n")
+    expect send("ann", "invite moss") == "That party already has a mat named moss.\n"
+    expect send("ann", "invite ann") == "That party already has a mat named ann.\n"
+    expect send("ann", "invite you").ends_with("and can't be \"you\".\n")
+    for name in ["fern", "reed", "kelp"] { _ = send("ann", "invite {name}") }
+    expect send("ann", "invite sedge") == "That party already has 5 mats.\n"
+    expect send("bob", "join pool bob").ends_with("That party already has 5 mats.\n")
+
+    expect send("ann", "dismiss fern")
+      == "fern drifts away. Here: ann, moss (wild), reed (wild), kelp (wild).\n"
+    expect send("bob", "join pool bob")
+      .starts_with("bob drifts in. Here: ann, moss (wild), reed (wild), kelp (wild), bob.\n")
+    expect send("bob", "dismiss fern").starts_with("There's no fern here.")
+    expect send("bob", "dismiss ann") == "Between seas, only a wild mat can be dismissed.\n"
+  })
+}
+
+const wild_names: List<Text> = ["moss", "fern", "reed", "kelp"]
+
+test "one person wins each sea with any number of wild mats, by doing what custom says"
+    with scenarios {
+  with_server(() => {
+    gather("pool", ["ann"])
+    for name in wild_names[..each(1..=4)] { _ = send("ann", "invite {name}") }
+    for number, days in [5, 6, 7, 7, 8] {
+      rules = send("ann", "custom")
+      var seen = send("ann", "start")
+      expect seen.contains("=== Sea {number + 1}:") and seen.contains("\n  ann         ?? (")
+      expect iron_shown(seen, "moss (wild)") is not none
+      expect send("ann", "invite sedge") == "Wild mats can only be invited between seas.\n"
+      expect send("ann", "dismiss moss") == "A wild mat can only be dismissed between seas.\n"
+
+      for day in 1..=days {
+        reply = send("ann", newcomer.next_line(rules, seen))
+        expect reply.contains("Dusk falls on day {day}.") and not reply.contains("has chosen")
+        seen += reply
+      }
+
+      expect seen.contains("SURPRISE!")
+      expect send("ann", "look").starts_with("Here: ann, moss (wild)")
+    }
+  })
+}
+
+// What a mat made on each day, as the rock's account has it under this label.
+fn made_by(label: Str, text: Str) -> List<Int> {
+  account = unwrapped(text.cut_text("it says:").1 else panic("no rock in: {text}"))
+  account.split_text(" {label} made ").list()[1..].map(rest => rest[..1].to_int() else panic("?"))
+}
+
+test "a wild mat plays on when nobody hints, and makes 5 on the last day" with scenarios {
+  with_server(() => {
+    gather("pool", ["ann"])
+    for line in ["invite moss", "start", "make 0", "make 0", "make 0", "make 0"] {
+      _ = send("ann", line)
+    }
+
+    ending = send("ann", "make 0")
+    made = made_by("moss (wild)", ending)
+    expect made[2..] == [5, 1, 5] and made_by("moss", ending).is_empty()
+    expect made_by("ann", ending) == [0, 0, 0, 0, 0]
+
+    words = unwrapped(ending.cut_text("accounted for:").1 else "").words().list()
+    totals = words.filter_map(word => word.to_int())
+    expect totals[0] == made.sum() and totals[0] == totals[1] + totals[2] + totals[3]
+  })
+}
+
+test "a party ends when its last person goes, even at sea" with scenarios {
+  with_server(() => {
+    gather("pool", ["ann"])
+    _ = send("ann", "invite moss")
+    _ = send("ann", each("look", "start 3"))
+    _ = send("ann", "quit")
+    expect send("bob", "join pool moss").contains("moss drifts in. Here: moss.\n")
+    expect send("bob", "look").contains("Type start for sea 1,")
+  })
+}
+
+test "a flood of invitations is under 20 KB of news a second" with scenarios {
+  with_server(() => {
+    gather("pool", ["ann", "bob"])
+    (heard, _) = tasks.all(
+      () => write_bytes_until("ann", "", 1s, _ => false).bytes().size,
+      () => send("bob", "invite moss\ndismiss moss\n".repeat(1000)),
+    )
+
+    expect 0 < heard < 20_000
   })
 }

@@ -6,6 +6,7 @@ import ./custom
 import ./day { Hint, Oxygen, Plan, Seat, max_mats, min_mats }
 import ./festival
 import ./game { Record, View }
+import ./prose { marked }
 import ./rock
 import ./round { Round }
 import ./screen
@@ -16,7 +17,15 @@ const max_outbox_size = 64 << 10  // A player who falls further behind than this
 // What a player has yet to be sent. If `is_last` is set, their connection ends after that.
 pub data Outbox { text: Text = "", is_last: Bool = false }
 
-type Guest { name: Name, outbox: Outbox = Outbox {} }
+// Nobody reads a wild mat's news, so its outbox takes none.
+const closed_outbox = Outbox { is_last: true }
+
+// Who plays a seat.
+type Player = person | invited
+
+type Guest { name: Name, player: Player, outbox: Outbox }
+
+fn Guest.is_wild(self) -> Bool { @player is not :person }
 
 // A guest's place in the list is their seat. Nobody joins during a round, and one who leaves calls
 // it off, so no seat ever changes hands. If one did, its new mat might have seen its iron.
@@ -56,29 +65,82 @@ pub fn Party.join(edit self, name: Name) fails Refusal {
     fail Refusal { reason: "That party is out at sea. Try again when they've finished it." }
   }
 
+  @admit(Guest { name, player: :person, outbox: Outbox {} })
+  @tell(@seat_of(name), "When everyone is here, type start. Type look to see the seas.\n")
+}
+
+pub fn Party.invite(edit self, host: Name, name: Name) fails Refusal {
+  claim never panics except [Party.seat_of]
+  claim fails == ((old @round) is not none or (old @guests).size == 5 or (old self).has(name))
+  claim if fails { self == old self } else { @names() == (old self).names() + [name] }
+  claim if succeeds { @are_wild() == (old self).are_wild() + [true] }
+
+  if @round is not none {
+    fail Refusal { reason: "Wild mats can only be invited between seas." }
+  }
+
+  @admit(Guest { name, player: :invited, outbox: closed_outbox })
+  @tell(@seat_of(host), "Type custom to learn how wild mats play.\n")
+}
+
+fn Party.admit(edit self, take guest: Guest) fails Refusal {
+  proved require @round is none
+
   if @guests.size >= max_mats {
     fail Refusal { reason: "That party already has {max_mats} mats." }
   }
 
+  name = guest.name
   if @find(name) is not none {
     fail Refusal { reason: "That party already has a mat named {name}." }
   }
 
-  @guests.push(Guest { name })
+  @guests.push(guest)
   @tell_everyone("{name} drifts in. {@roll_call()}\n")
-  @tell(@seat_of(name), "When everyone is here, type start. Type look to see the seas.\n")
+}
+
+pub fn Party.dismiss(edit self, name: Name) fails Refusal {
+  claim never panics
+
+  seat = @find(name) else fail @nobody_named(name)
+  if not @guests[seat].is_wild() {
+    fail Refusal { reason: "Between seas, only a wild mat can be dismissed." }
+  }
+
+  if @round is not none {
+    fail Refusal { reason: "A wild mat can only be dismissed between seas." }
+  }
+
+  @see_off(seat)
 }
 
 pub fn Party.leave(edit self, name: Name) {
   claim never panics except [Party.seat_of]
 
-  // The others stay, and are free to start another sea.
-  claim @round is none and not @has(name) and @guests.size == (old @guests).size - 1
-  claim every guest in old @guests { guest.name == name or @has(guest.name) }
+  claim @round is none and not @has(name)
+
+  // The party ends with its last person. Otherwise the others stay, and may start another sea.
+  claim if any guest in old @guests { guest.name != name and not guest.is_wild() } {
+    @guests.size == (old @guests).size - 1
+      and every guest in old @guests { guest.name == name or @has(guest.name) }
+  } else {
+    @is_empty()
+  }
+
+  if @guests.all(guest => guest.name == name or guest.is_wild()) {
+    self = Party.new()
+    return
+  }
 
   if @round is not none { @call_off("{name} has gone") }
-  _ = @guests.remove(@seat_of(name))
-  @tell_everyone("{name} drifts away. {@roll_call()}\n")
+  @see_off(@seat_of(name))
+}
+
+fn Party.see_off(edit self, seat: Seat) {
+  proved require @round is none and seat < @guests.size
+
+  gone = @guests.remove(seat)
+  @tell_everyone("{gone.name} drifts away. {@roll_call()}\n")
 }
 
 pub fn Party.act(edit self, name: Name, action: Action) fails Refusal {
@@ -151,11 +213,15 @@ fn not_at_sea() -> Refusal {
 
 fn already_at_sea() -> Refusal { Refusal { reason: "You're already at sea." } }
 
+fn Party.nobody_named(self, name: Name) -> Refusal {
+  Refusal { reason: "There's no {name} here. {@roll_call()}" }
+}
+
 fn Party.look(self, seat: Seat) -> Text {
   proved require seat < @guests.size
 
   playing = @round else return "{@roll_call()}\n{screen.chart(@next_sea)}"
-  screen.morning(playing.game.view(seat), @names()) + @progress(playing, seat)
+  screen.morning(playing.game.view(seat), @names(), @are_wild()) + @progress(playing, seat)
 }
 
 fn Party.progress(self, playing: Round, seat: Seat) -> Text {
@@ -198,7 +264,7 @@ fn Party.address(self, sender: Seat, gift: Gift?) -> Hint? fails Refusal {
   }
 
   Gift { friend, bubbles } = try gift
-  to = @find(friend) else fail Refusal { reason: "There's no {friend} here. {@roll_call()}" }
+  to = @find(friend) else fail @nobody_named(friend)
   if to == sender {
     fail Refusal { reason: "A hint is for a friend, and not for yourself." }
   }
@@ -242,7 +308,8 @@ fn Party.begin_night(edit self, take playing: Round) {
   claim @names() == (old self).names()
   claim if playing.game.ending is none {
     @round == playing and every seat, guest in old @guests {
-      @guests[seat].outbox == guest.outbox.after_dusk(playing.game.view(seat), @names())
+      @guests[seat].outbox
+        == guest.outbox.after_dusk(playing.game.view(seat), @names(), @are_wild())
     }
   } else {
     @round == old @round
@@ -282,22 +349,24 @@ fn Party.show_morning(edit self, playing: Round) {
   proved require playing.game.mats() == @guests.size
   claim @names() == (old self).names()
   claim every seat, guest in old @guests {
-    @guests[seat].outbox == guest.outbox.plus(screen.morning(playing.game.view(seat), @names()))
+    @guests[seat].outbox
+      == guest.outbox.plus(screen.morning(playing.game.view(seat), @names(), @are_wild()))
   }
 
   names = @names()
+  are_wild = @are_wild()
   for seat in 0..names.size {
     invariant @names() == names and @guests.size == names.size
     invariant every other, guest in old @guests {
       @guests[other].outbox
         == if other < seat {
-          guest.outbox.plus(screen.morning(playing.game.view(other), names))
+          guest.outbox.plus(screen.morning(playing.game.view(other), names, are_wild))
         } else {
           guest.outbox
         }
     }
 
-    @tell(seat, screen.morning(playing.game.view(seat), names))
+    @tell(seat, screen.morning(playing.game.view(seat), names, are_wild))
   }
 }
 
@@ -343,9 +412,11 @@ pub fn Party.take_outbox(edit self, name: Name) -> Outbox {
 
 fn Party.names(self) -> List<Name> { @guests.map(guest => guest.name) }
 
-fn Party.are_wild(self) -> List<Bool> { @guests.map(_ => false) }
+fn Party.are_wild(self) -> List<Bool> { @guests.map(guest => guest.is_wild()) }
 
-fn Party.roll_call(self) -> Text { "Here: {@names().join(", ")}." }
+fn Party.roll_call(self) -> Text {
+  "Here: {@guests.map(guest => marked(guest.name, guest.is_wild())).join(", ")}."
+}
 
 fn Party.find(self, name: Name) -> Int? { @guests.find_where(guest => guest.name == name) }
 

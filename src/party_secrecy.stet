@@ -28,29 +28,33 @@ spec fn is_told(before: Party, after: Party, seat: Seat, cue: Cue) -> Bool {
     sight(was, seat),
     sight(now, seat),
     before.names(),
+    before.are_wild(),
   ) returns outbox {
     after.guests[seat].outbox == outbox
   }
 }
 
-fn Outbox.after(self, cue: Cue, was: Sight, now: Sight, names: [Text]) -> Outbox {
+fn Outbox.after(self, cue: Cue, was: Sight, now: Sight, names: [Text], are_wild: [Bool]) -> Outbox {
   proved require was.is_for(names.size) and now.is_for(names.size) and cue.is_for(names.size)
+  proved require are_wild.size == names.size
   claim never panics
 
   is_dusk = now.view.days_played > was.view.days_played
   match cue {
-    :start => @plus(screen.arrival(now.view.sea)).plus(screen.morning(now.view, names))
-    :own_look =>
-      @plus(screen.morning(now.view, names) + screen.progress(now.own_plan, now.has_chosen, names))
+    :start => @plus(screen.arrival(now.view.sea)).plus(screen.morning(now.view, names, are_wild))
+    :own_look => @plus(
+      screen.morning(now.view, names, are_wild)
+        + screen.progress(now.own_plan, now.has_chosen, names)
+    )
     :own_custom => @plus(custom.explain(now.view.sea))
     :friend_looks => self
     :own_choice(plan) => {
       var has_chosen = copy was.has_chosen
       has_chosen[was.view.seat] = true
       outbox = @plus(screen.progress(plan, has_chosen, names))
-      if is_dusk { outbox.after_dusk(now.view, names) } else { outbox }
+      if is_dusk { outbox.after_dusk(now.view, names, are_wild) } else { outbox }
     }
-    :choice_by(_) if is_dusk => @after_dusk(now.view, names)
+    :choice_by(_) if is_dusk => @after_dusk(now.view, names, are_wild)
     :choice_by(friend) => if was.has_chosen[friend] {
       self
     } else {
@@ -59,10 +63,10 @@ fn Outbox.after(self, cue: Cue, was: Sight, now: Sight, names: [Text]) -> Outbox
   }
 }
 
-fn Outbox.after_dusk(self, view: View, names: [Text]) -> Outbox {
-  proved require view.is_for(names.size)
+fn Outbox.after_dusk(self, view: View, names: [Text], are_wild: [Bool]) -> Outbox {
+  proved require view.is_for(names.size) and are_wild.size == names.size
 
-  @plus(screen.dusk(view, names)).plus(screen.morning(view, names))
+  @plus(screen.dusk(view, names)).plus(screen.morning(view, names, are_wild))
 }
 
 fn Outbox.plus(self, text: Str) -> Outbox {

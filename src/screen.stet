@@ -3,7 +3,7 @@
 import ./command { max_name_size }
 import ./day { Current, Plan, max_oxygen }
 import ./game { View, least_belch, most_belch }
-import ./prose { bubbles, listed }
+import ./prose { bubbles, listed, marked }
 import ./sea { Sea }
 
 pub fn chart(next: Sea) -> Text {
@@ -39,20 +39,23 @@ pub fn arrival(sea: Sea) -> Text {
     + "on to the next bay. One bubble always stays where it was sent.\n"
 }
 
-pub fn morning(view: View, names: [Text]) -> Text {
-  proved require view.is_for(names.size)
+pub fn morning(view: View, names: [Text], are_wild: [Bool]) -> Text {
+  proved require view.is_for(names.size) and are_wild.size == names.size
   claim never panics
 
   today = view.days_played + 1
   last_chance = if today == view.sea.days { ", the last" } else { "" }
   var text = "\n--- Day {today} of {view.sea.days}{last_chance} ---\n"
+  labels = List.filled_by(names.size, seat => marked(names[seat], are_wild[seat]))
+  var width = max_name_size
+  for label in labels { width = max(width, label.size) }
   for seat, iron in view.iron {
     gauge = match iron {
       some(amount) => "{"{amount}".pad_start(2)} {"#".repeat(amount)}".trim_end()
       none => "?? {own_bay(view)}"
     }
 
-    text.add("  {names[seat].pad_end(max_name_size)} {gauge}\n")
+    text.add("  {labels[seat].pad_end(width)} {gauge}\n")
   }
 
   current = view.sea.current_on(today)

@@ -5,6 +5,7 @@ import ./game { Game }
 import ./script { Mail, Script, Truth, any_script, unwrapped }
 
 const names: List<Text> = ["ann", "bob", "cy"]
+const people = [false; 3]
 
 test "a morning shows the others' iron, and what the viewer's bay has swallowed" {
   var played = Game.new(:shallows, [17, 10, 12])
@@ -12,7 +13,7 @@ test "a morning shows the others' iron, and what the viewer's bay has swallowed"
     [Plan { made: 2 }, Plan { made: 5, hint: Hint { to: 0, bubbles: 1 } }, Plan { made: 0 }],
     [3, 3, 3],
   )
-  expect morning(played.view(0), names) == """
+  expect morning(played.view(0), names, people) == """
 
     --- Day 2 of 5 ---
       ann        ?? (your bay began with 10 to 18, and has swallowed 3 since)
@@ -21,6 +22,15 @@ test "a morning shows the others' iron, and what the viewer's bay has swallowed"
     Make 0 to 5 oxygen, as in: make 4, or with a hint: make 4 send bob 2
 
     """
+}
+
+test "a morning marks the wild mats, and keeps its columns straight" {
+  played = Game.new(:shallows, [17, 10, 12])
+  expect morning(played.view(0), ["ann", "sedge", "cy"], [false, true, false]).contains("""
+      ann          ?? (your bay began with 10 to 18, and has swallowed 0 since)
+      sedge (wild) 10 ##########
+      cy           12 ############
+    """)
 }
 
 test "dusk tells each player of the hints and the fizzing, from their side" {
@@ -38,9 +48,9 @@ test "dusk tells each player of the hints and the fizzing, from their side" {
     """
   expect dusk(played.view(1), names).contains("You send ann 3 bubbles.")
   expect dusk(played.view(1), names).contains("ann fizzed alone.")
-  expect morning(played.view(0), names)
+  expect morning(played.view(0), names, people)
     .contains("?? (your bay was refilled with 3 to 18, and has swallowed 0")
-  expect morning(played.view(1), names).contains("ann         8 ########\n")
+  expect morning(played.view(1), names, people).contains("ann         8 ########\n")
 }
 
 // Capitals mean nothing to a player, whose own are ignored.
@@ -60,13 +70,13 @@ test "whichever of dusk's words a friend is named, a hint to them doesn't read a
 
 test "players are told which way the current runs, and what it took" {
   var played = Game.new(:ocean, [20, 20, 20])
-  expect morning(played.view(0), names).contains("The current runs ann > bob > cy > ann.\n")
+  expect morning(played.view(0), names, people).contains("The current runs ann > bob > cy > ann.\n")
 
   gift = Plan { made: 3, hint: Hint { to: 2, bubbles: 3 } }
   played.dusk([Plan { made: 0 }, gift, Plan { made: 0 }], [3, 3, 3])
   expect dusk(played.view(0), names).contains("cy 3 bubbles. The current takes 2 on to YOU.\n")
-  expect morning(played.view(0), names).contains("The current runs ann > cy > bob > ann.\n")
-  expect morning(played.view(0), names).contains("has swallowed 2 since")
+  expect morning(played.view(0), names, people).contains("The current runs ann > cy > bob > ann.\n")
+  expect morning(played.view(0), names, people).contains("has swallowed 2 since")
 }
 
 test "a player is reminded of their plan, and told who has yet to choose" {

@@ -1,5 +1,6 @@
 // The parties, which all connections share. A change runs on a draft, so if it fails or panics, the
 // state stays as it was and the other connections carry on.
+import clock
 import shared_state { SharedState, Table, Tx, Visitor }
 import tasks
 import ./command { Action, Name, PartyName }
@@ -41,8 +42,23 @@ fn news_of(party_name: PartyName) -> tasks.Notify { party_changed.derive_from_te
 pub fn Membership.act(self, action: Action) fails Refusal {
   proved require action.is_affordable()
 
+  @change_party(party => party.act(@name, action))
+}
+
+pub fn Membership.invite(self, name: Name) fails Refusal {
+  @change_party(party => party.invite(@name, name))
+}
+
+pub fn Membership.dismiss(self, name: Name) fails Refusal {
+  @change_party(party => party.dismiss(name))
+}
+
+fn Membership.change_party(
+  self,
+  change: pure fn(edit Party) fails Refusal allowing clock.Rerunnable,
+) fails Refusal {
   shared_state.change(Shared, (state, tx) => {
-    state.parties.at_to_edit(@party_name).act(@name, action)
+    change(edit state.parties.at_to_edit(@party_name))
     tx.wake_all(@news())
   })
 }

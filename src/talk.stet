@@ -50,6 +50,8 @@ const help = """
     make 4               make 4 oxygen today (you may change it until dusk)
     make 4 send bob 2    the same, but 2 of those bubbles go to bob
     look                 see the bays again, or the seas that you could play
+    invite moss          between seas, seat a wild mat, which the server plays
+    dismiss moss         between seas, send a wild mat away
     custom               learn how wild mats play, which wins if everyone does it
     stop                 call off this sea, for everyone
     quit                 drift away
@@ -83,7 +85,8 @@ fn wait_to_join(edit connection: listener.Connection) -> Membership? {
       :blank => {}
       :help => connection.send(help)
       :quit => return none
-      :act(_) => connection.send("First join a party, as in: join tidepool ann\n")
+      :invite(_) | :dismiss(_) | :act(_) =>
+        connection.send("First join a party, as in: join tidepool ann\n")
       :join(party_name, name) => {
         return state.join(party_name, name) catch Refusal(refusal) {
           connection.send("{refusal.reason}\n")
@@ -120,26 +123,31 @@ fn attend(edit connection: listener.Connection, membership: Membership) {
       continue
     }
 
-    match understand(edit connection, line) else continue {
-      :blank => {}
-      :help => connection.send(help)
-      :quit => return connection.send(farewell)
-      :join(_, _) => connection.send("You are already at a party.\n")
-      :act(action) => {
-        if action is :start(_) {
-          connection.flush()
-          keep_pace()
-        }
+    typed = understand(edit connection, line) else continue
+    if typed is :act(:start(_)) | :invite(_) | :dismiss(_) {
+      connection.flush()
+      keep_pace()
+    }
 
-        membership.act(action) catch Refusal(refusal) { connection.send("{refusal.reason}\n") }
+    {
+      match typed {
+        :blank => {}
+        :help => connection.send(help)
+        :quit => return connection.send(farewell)
+        :join(_, _) => connection.send("You are already at a party.\n")
+        :invite(name) => membership.invite(name)
+        :dismiss(name) => membership.dismiss(name)
+        :act(action) => membership.act(action)
       }
+    } catch Refusal(refusal) {
+      connection.send("{refusal.reason}\n")
     }
   }
 }
 
-// A sea makes only so much news, but a mat can join, or start a sea, as often as it likes. Each of
-// those waits here, or a flood of them would overflow its friends' outboxes. The mat holds its seat
-// as it waits, so more connections make it no faster.
+// A sea makes only so much news, but a mat can join, start a sea, or invite and dismiss as often as
+// it likes. Each of those waits here, or a flood of them would overflow its friends' outboxes. The
+// mat holds its seat as it waits, so more connections make it no faster.
 fn keep_pace() { _ = tasks.sleep(pace) }
 
 // People mistype, so a bad line gets advice, and doesn't close the connection.
