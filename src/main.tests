@@ -186,14 +186,20 @@ test "commands that don't fit the moment are refused" with scenarios {
   })
 }
 
-test "a sea is called off when a player vanishes or stops it, and the rest play on" with scenarios {
+test "a sea goes on when a player vanishes, and is called off when one stops it" with scenarios {
   with_server(() => {
     gather("pool", ["ann", "bob", "cy"])
     _ = send("ann", "start")
     _ = send("ann", "make 3 send cy 2")
     close("bob")
     wait(1s)
-    expect receive("cy").contains("bob has gone, so this sea is called off.")
+    expect receive("cy")
+      .ends_with("bob has gone, so a wild mat stands in. Here: ann, bob (wild), cy.\n")
+    expect send("cy", "dismiss bob") == "A wild mat can only be dismissed between seas.\n"
+
+    ending = send("cy", "stop")
+    expect ending.contains("cy wants to stop, so this sea is called off.")
+    expect ending.contains("no rock.\n\nbob drifts away. Here: ann, cy.\n")
 
     expect send("cy", "start").contains("Day 1 of 5")
     expect send("cy", "make 1") == "You will make 1 oxygen. Waiting for ann.\n"
@@ -226,9 +232,11 @@ test "a player who stops reading is dropped, and the rest hear everything and pl
     expect send("cy", "make 1").ends_with("Waiting for ann and bob.\n")
     wait(2m)
     for name in ["ann", "cy"] {
-      expect receive(name).contains("bob has gone, so this sea is called off.")
+      expect receive(name).contains("bob has gone, so a wild mat stands in.")
     }
 
+    expect send("cy", "look").ends_with("Waiting for ann.\n")
+    _ = send("ann", "stop")
     _ = send("ann", "start 1")
     for ending in win_by_cheating(["ann", "cy"], 5) { expect ending.contains("SURPRISE!") }
   })
@@ -290,7 +298,7 @@ test "wherever a line pauses, its player gets their news, and then one reply" wi
   })
 }
 
-test "whoever vanishes as the last plan is chosen, the rest see one ending" with scenarios {
+test "whoever vanishes as the last plan is chosen, the rest see one dusk" with scenarios {
   with_server(() => {
     gather("pool", ["ann", "bob", "cy", "di"])
     _ = send("ann", "start")
@@ -306,12 +314,14 @@ test "whoever vanishes as the last plan is chosen, the rest see one ending" with
     wait(1s)
     texts = [receive("ann"), replies[2] + receive("di")]
     for text in texts {
-      expect text.count("is called off") == 1 and text.count("drifts away") == 2
+      expect text.count("stands in") == 2
+      expect text.count("Dusk falls") == 1 and text.count("Day 2 of 5") == 1
     }
 
-    endings = texts.map(text => Text(text.cut_text("is called off").1 else ""))
-    expect endings[0] == endings[1].replace("No sea has begun. Type start to begin one.\n", "")
-    expect endings[0].contains("splits a rock") == texts[0].contains("Dusk falls")
+    ending = send("ann", "stop")
+    expect receive("di") == ending
+    expect ending.contains("Day 1: ann made 2; bob made 2; cy made 2; di made 2.\n")
+    expect ending.contains("\nbob drifts away. cy drifts away. Here: ann, di.\n")
     expect send("di", "start").contains("Day 1 of 5")
   })
 }
@@ -548,5 +558,51 @@ test "a flood of invitations is under 20 KB of news a second" with scenarios {
     )
 
     expect 0 < heard < 20_000
+  })
+}
+
+test "wild mats stand in for friends who go, and leave after the rock" with scenarios {
+  with_server(() => {
+    gather("pool", ["ann", "bob", "cy"])
+    _ = send("ann", "start")
+    _ = send("bob", "make 4 send cy 2")
+    close("bob")
+    wait(1s)
+    for name in ["ann", "cy"] {
+      expect receive(name).contains("bob has gone, so a wild mat stands in.")
+    }
+
+    expect send("ann", "make 0") == "You will make 0 oxygen. Waiting for cy.\n"
+    expect send("cy", "make 0").contains("bob sends YOU 2 bubbles.")
+    expect iron_shown(receive("ann"), "bob (wild)") is not none
+
+    _ = send("ann", "make 0")
+    _ = send("cy", "quit")
+    expect receive("ann").starts_with(
+      "cy has gone, so a wild mat stands in. Here: ann, bob (wild), cy (wild).\n\nDusk falls on day 2."
+    )
+
+    for _ in 3..=4 { _ = send("ann", "make 0") }
+    ending = send("ann", "make 0")
+    expect ending.contains("Day 1: ann made 0; bob made 4 and sent cy 2; cy made 0.\n")
+    expect made_by("bob (wild)", ending).size == 4 and made_by("cy (wild)", ending).size == 4
+    expect send("ann", "look").starts_with("Here: ann.\n")
+  })
+}
+
+test "a stand-in who ends the sea leaves, and an invited mat stays" with scenarios {
+  with_server(() => {
+    gather("pool", ["bob", "ann"])
+    for line in ["invite moss", "start"] { _ = send("ann", line) }
+    for _ in 1..=4 {
+      for name in ["bob", "ann"] { _ = send(name, "make 0") }
+    }
+
+    _ = send("ann", "make 0")
+    _ = send("bob", "quit")
+    ending = receive("ann")
+    expect made_by("bob (wild)", ending) == [5]
+    expect ending.contains("\nbob drifts away. Here: ann, moss (wild).\n")
+    expect send("ann", "start").contains("Day 1 of 5")
   })
 }

@@ -20,15 +20,15 @@ pub data Outbox { text: Text = "", is_last: Bool = false }
 // Nobody reads a wild mat's news, so its outbox takes none.
 const closed_outbox = Outbox { is_last: true }
 
-// Who plays a seat.
-type Player = person | invited
+// Who plays a seat. A stand-in is a wild mat who holds a person's seat until the sea ends.
+type Player = person | stand_in | invited
 
 type Guest { name: Name, player: Player, outbox: Outbox }
 
 fn Guest.is_wild(self) -> Bool { @player is not :person }
 
-// A guest's place in the list is their seat. Nobody joins during a round, and one who leaves calls
-// it off, so no seat ever changes hands. If one did, its new mat might have seen its iron.
+// A guest's place in the list is their seat. Nobody joins during a round, and one who leaves keeps
+// their seat, so no seat ever changes hands. If one did, its new mat might have seen its iron.
 pub type Party { guests: List<Guest> = [], round: Round? = none, next_sea: Sea = :shallows }
   claim @guests.size <= max_mats
   claim every seat, guest in @guests {
@@ -117,14 +117,18 @@ pub fn Party.dismiss(edit self, name: Name) fails Refusal {
 pub fn Party.leave(edit self, name: Name) {
   claim never panics except [Party.seat_of]
 
-  claim @round is none and not @has(name)
+  // The party ends with its last person. Otherwise the others stay, and so does any sea, unless its
+  // last dusk was only waiting for this seat.
+  claim @is_empty() == (every guest in old @guests { guest.name == name or guest.is_wild() })
+  claim if not @is_empty() {
+    every guest in old @guests {
+      guest.name == name or guest.player is :stand_in or @has(guest.name)
+    }
+  }
 
-  // The party ends with its last person. Otherwise the others stay, and may start another sea.
-  claim if any guest in old @guests { guest.name != name and not guest.is_wild() } {
-    @guests.size == (old @guests).size - 1
-      and every guest in old @guests { guest.name == name or @has(guest.name) }
-  } else {
-    @is_empty()
+  claim if old @round is none { @round is none and not @has(name) }
+  claim if old @round is some(was) and @round is none and not @is_empty() {
+    is_last_to_choose(was, (old self).seat_of(name))
   }
 
   if @guests.all(guest => guest.name == name or guest.is_wild()) {
@@ -132,8 +136,20 @@ pub fn Party.leave(edit self, name: Name) {
     return
   }
 
-  if @round is not none { @call_off("{name} has gone") }
-  @see_off(@seat_of(name))
+  seat = @seat_of(name)
+  if @round is none { @see_off(seat) } else { @stand_in(seat, "{name} has gone") }
+}
+
+fn Party.stand_in(edit self, seat: Seat, why: Str) {
+  proved require @round is not none and seat < @guests.size
+
+  var playing = @round.take() else panic("a wild mat only stands in at sea")
+  @guests[seat].player = :stand_in
+  @guests[seat].outbox = closed_outbox
+  @tell_everyone("{why}, so a wild mat stands in. {@roll_call()}\n")
+
+  playing.stand_in(seat)
+  if playing.end_day(@are_wild()) { @begin_night(playing) } else { @round = playing }
 }
 
 fn Party.see_off(edit self, seat: Seat) {
@@ -391,7 +407,20 @@ fn Party.finish(edit self, record: Record) {
   })
 
   @tell_everyone(rock.retell(record, @names()))
+  @see_off_stand_ins()
   @tell_everyone("\nType start for sea {@next_sea.number()}, {@next_sea.title}.\n")
+}
+
+fn Party.see_off_stand_ins(edit self) {
+  proved require @round is none
+
+  var farewells = ""
+  for guest in @guests {
+    if guest.player is :stand_in { farewells += "{guest.name} drifts away. " }
+  }
+
+  @guests.retain(guest => guest.player is not :stand_in)
+  if farewells != "" { @tell_everyone("\n{farewells}{@roll_call()}\n") }
 }
 
 pub fn Party.has_news_for(self, name: Name) -> Bool { @guests[@seat_of(name)].outbox.text != "" }

@@ -93,7 +93,7 @@ test "no order of comings, goings and commands breaks a party" (visits: List<Vis
   for visit in visits {
     match visit {
       :come(who) => party.join(names[who]) catch _ {}
-      :go(who) => if party.find(names[who]) is not none { party.leave(names[who]) }
+      :go(who) => if party.is_here(who) { party.leave(names[who]) }
       :start(who, chosen) => party.act_if_here(who, :start(chosen))
       :stop(who) => party.act_if_here(who, :stop)
       :play(turn) => party.act_if_here(turn.seat, turn.action())
@@ -105,8 +105,12 @@ test "no order of comings, goings and commands breaks a party" (visits: List<Vis
   }
 }
 
+fn Party.is_here(self, who: Three) -> Bool {
+  @guests.any(guest => guest.name == names[who] and not guest.is_wild())
+}
+
 fn Party.act_if_here(edit self, who: Three, action: Action) {
-  if @find(names[who]) is not none {
+  if @is_here(who) {
     @act(names[who], action) catch _ {}
   }
 }

@@ -93,6 +93,21 @@ pub fn Round.choose(edit self, seat: Seat, plan: Plan) {
   @plans[seat] = plan
 }
 
+// A wild mat takes over the seat. A plan that it already has stands.
+pub fn Round.stand_in(edit self, seat: Seat) {
+  proved require seat < @game.mats()
+  claim @game == old @game and @diaries == old @diaries
+  claim every other, chosen in old @plans {
+    if other == seat and chosen is none {
+      @plans[other] is some(plan) and plan.is_wild
+    } else {
+      @plans[other] == chosen
+    }
+  }
+
+  if @plans[seat] is none { @plans[seat] = wild_plan(@diaries[seat]) }
+}
+
 // Returns false, and does nothing, if someone has yet to choose.
 pub fn Round.end_day(edit self, are_wild: [Bool]) -> Bool {
   proved require @game.ending is none and are_wild.size == @game.mats()
