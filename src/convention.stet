@@ -50,7 +50,9 @@ fn play_day(edit played: Game, edit diaries: List<Diary>, deal: [Size], belch: B
 
   played.dusk(plans, List.filled(mats, belch))
   if played.ending is none {
-    for seat in 0..mats { diaries[seat].add(played.view(seat)) }
+    for seat in 0..mats {
+      diaries[seat].add(played.view(seat), List.filled(mats, true))
+    }
   }
 }
 
@@ -62,7 +64,8 @@ pub fn wins(sea: Sea, deal: [Size], belch: Belch) -> Bool {
   claim terminates
 
   var played = Game.new(sea, deal)
-  var diaries = List.filled_by(deal.size, seat => Diary.new(played.view(seat)))
+  var diaries =
+    List.filled_by(deal.size, seat => Diary.new(played.view(seat), List.filled(deal.size, true)))
   for days in 0..sea.days {
     invariant played.sea == sea and played.days_played() == days
     invariant if days == sea.days {

@@ -6,10 +6,10 @@ import ./script { any_script }
 
 // What the first of three mats chooses on the morning after these days. It makes nothing itself.
 fn choice_after(sea: Sea, deal: [Size], days: [(Plan, Plan)]) -> Plan {
-  var played = Game.new(sea, deal), diary = Diary.new(played.view(0))
+  var played = Game.new(sea, deal), diary = Diary.new(played.view(0), [false; 3])
   for (by_friend, by_guide) in days {
     played.dusk([rest, by_friend, by_guide], [9, 9, 9])
-    diary.add(played.view(0))
+    diary.add(played.view(0), [false; 3])
   }
 
   choose(diary)
@@ -37,10 +37,10 @@ test "a mat listens only to hints that its guide sends to it" {
 
 test "hints that are past the sea's range stand for its last step" {
   // Hints of 3 and 3 would mean 26, but the most in this sea is 24. The bay has swallowed 22.
-  var played = Game.new(:lagoon, [24, 24]), diary = Diary.new(played.view(0))
+  var played = Game.new(:lagoon, [24, 24]), diary = Diary.new(played.view(0), [false; 2])
   for made in [5, 5, 0, 0] {
     played.dusk([Plan { made }, gift(0, 3)], [9, 9])
-    diary.add(played.view(0))
+    diary.add(played.view(0), [false; 2])
   }
 
   expect choose(diary) == Plan { made: 2 }
@@ -66,15 +66,16 @@ test "whatever anyone does, a wild mat chooses just what the custom's text says"
   names = played.names.map(name => Text(name))
   seat = rng.below(names.size)
   var game = Game.new(sea, played.deal.map(iron => Size(iron)))
-  var diary = Diary.new(game.view(seat)), seen = ""
+  are_wild = names.map(_ => rng.below(2) == 0)
+  var diary = Diary.new(game.view(seat), are_wild), seen = ""
   for at, truth in played.truths() {
-    seen += screen.morning(game.view(seat), names, names.map(_ => rng.below(2) == 0))
+    seen += screen.morning(game.view(seat), names, are_wild)
     plan = choose(diary)
     hint = plan.hint.map(sent => " send {names[sent.to]} {sent.bubbles}") else ""
     expect "make {plan.made}{hint}" == newcomer.next_line(explain(sea), seen)
 
     game.dusk(truth.plans, played.days[at].belches.map(iron => Belch(iron)))
     seen += screen.dusk(game.view(seat), names)
-    if game.ending is none { diary.add(game.view(seat)) }
+    if game.ending is none { diary.add(game.view(seat), are_wild) }
   }
 }

@@ -49,7 +49,7 @@ pub fn Round.deal(sea: Sea, are_wild: [Bool]) -> Round {
   var iron = List<Size>()
   for _ in are_wild { iron.push(random_between(sea.least_iron, sea.most_iron)) }
   dealt = Game.new(sea, iron)
-  diaries = List.filled_by(are_wild.size, seat => Diary.new(dealt.view(seat)))
+  diaries = List.filled_by(are_wild.size, seat => Diary.new(dealt.view(seat), are_wild))
   Round { game: dealt, plans: plans_at_dawn(diaries, are_wild), diaries }
 }
 
@@ -70,6 +70,12 @@ pub fn Round.plan_of(self, seat: Seat) -> Plan? {
   proved require seat < @game.mats()
 
   @plans[seat]
+}
+
+pub fn Round.diary_of(self, seat: Seat) -> read Diary {
+  proved require seat < @game.mats()
+
+  @diaries[seat]
 }
 
 pub fn Round.who_has_chosen(self) -> List<Bool> {
@@ -153,7 +159,7 @@ pub fn Round.end_day(edit self, are_wild: [Bool]) -> Bool {
   @game.dusk(plans, belches)
   @plans = List.filled(plans.size, none)
   if @game.ending is none {
-    for seat in 0..plans.size { @diaries[seat].add(@game.view(seat)) }
+    for seat in 0..plans.size { @diaries[seat].add(@game.view(seat), are_wild) }
     @plans = plans_at_dawn(@diaries, are_wild)
   }
 

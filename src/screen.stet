@@ -2,6 +2,7 @@
 // their iron.
 import ./command { max_name_size }
 import ./day { Current, Plan, max_oxygen }
+import ./diary { Diary }
 import ./game { View, least_belch, most_belch }
 import ./prose { bubbles, listed, marked }
 import ./sea { Sea }
@@ -63,6 +64,20 @@ pub fn morning(view: View, names: [Text], are_wild: [Bool]) -> Text {
 
   friend = names[(view.seat + 1) % names.size]
   text + "Make 0 to {max_oxygen} oxygen, as in: make 4, or with a hint: make 4 send {friend} 2\n"
+}
+
+// The whole sea so far, as one seat saw it.
+pub fn recap(diary: Diary, names: [Text]) -> Text {
+  proved require diary.mats() == names.size
+  claim never panics
+
+  var text = arrival(diary.today().sea)
+  for at, view in diary.views {
+    if at > 0 { text += dusk(view, names) }
+    text += morning(view, names, diary.wild_marks[at])
+  }
+
+  text
 }
 
 fn course(current: Current, names: [Text]) -> Text {

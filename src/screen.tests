@@ -33,6 +33,21 @@ test "a morning marks the wild mats, and keeps its columns straight" {
     """)
 }
 
+test "a recap has each morning and dusk, with the wild marks that it had then" {
+  var played = Game.new(:strait, [17, 10, 12]), diary = Diary.new(played.view(1), people)
+  var shown = arrival(:strait) + morning(played.view(1), names, people)
+  for are_wild in [[false, true, false], [true, false, false]] {
+    expect recap(diary, names) == shown
+
+    gift = Plan { made: 5, hint: Hint { to: 1, bubbles: 2 } }
+    played.dusk([gift, Plan { made: 5 }, Plan { made: 0 }], [3, 3, 3])
+    diary.add(played.view(1), are_wild)
+    shown += dusk(played.view(1), names) + morning(played.view(1), names, are_wild)
+  }
+
+  expect recap(diary, names) == shown and shown.contains("YOU fizzed alone")
+}
+
 test "dusk tells each player of the hints and the fizzing, from their side" {
   var played = Game.new(:shallows, [10, 18, 18])
   gift = Plan { made: 3, hint: Hint { to: 0, bubbles: 3 } }
