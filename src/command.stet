@@ -23,7 +23,7 @@ pub type Command =
   | blank
   | help
   | quit
-  | join(party: PartyName, name: Name)
+  | join(party: PartyName, name: Name, key: Text?)
   | invite(Name)
   | dismiss(Name)
   | act(Action)
@@ -51,7 +51,8 @@ pub fn parse(line: [u8]) -> Command fails Misread {
     [] => :blank
     ["help"] => :help
     ["quit"] => :quit
-    ["join", party, name] => :join(parse_party_name(party), parse_name(name))
+    ["join", party, name] => :join(parse_party_name(party), parse_name(name), none)
+    ["join", party, name, key] => :join(parse_party_name(party), parse_name(name), Text(key))
     ["join", ..] => fail Misread { advice: "Name a party and yourself, as in: join tidepool ann" }
     ["invite", name] => :invite(parse_name(name))
     ["invite", ..] => fail Misread { advice: "Name one wild mat, as in: invite moss" }

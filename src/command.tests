@@ -1,13 +1,15 @@
-expect parse("  JOIN Tide-2   Ann ") == :join("tide-2", "ann")
+expect parse("  JOIN Tide-2   Ann ") == :join("tide-2", "ann", none)
 expect parse(" \t") == :blank
-expect parse("join tidepool abcdefghij") == :join("tidepool", "abcdefghij")
+expect parse("join tidepool abcdefghij") == :join("tidepool", "abcdefghij", none)
 expect parse("join tidepool abcdefghijk") fails Misread { .. }
 expect parse("join tidepool a\rb c") fails Misread { .. }
 expect parse("join tidepool 17") fails Misread { .. }
 expect parse("join tide:pool ann") fails Misread { .. }
-expect parse("join {"p".repeat(32)} ann") == :join("p".repeat(32), "ann")
+expect parse("join {"p".repeat(32)} ann") == :join("p".repeat(32), "ann", none)
 expect parse("join {"p".repeat(33)} ann") fails Misread { .. }
 expect parse("join tidepool") fails Misread { .. }
+expect parse("join tidepool ann QwertyUiop") == :join("tidepool", "ann", "qwertyuiop")
+expect parse("join tidepool ann 7") == :join("tidepool", "ann", "7")
 
 expect parse("Invite Moss") == :invite("moss")
 expect parse("dismiss moss") == :dismiss("moss")

@@ -1,8 +1,7 @@
 import random
 import ./command
 import ./newcomer
-import ./party { Party }
-import ./script { RiggedLuck, five_names }
+import ./script { RiggedLuck, five_names, party_of }
 
 test "the convention wins every deal for two mats, and for three" {
   set_time_limit(120s)
@@ -18,10 +17,10 @@ test "the convention wins every deal for two mats, and for three" {
 // The proof is about views and plans. This shows that the screen tells enough of a view, that
 // `custom` tells enough of the rules, and that a party accepts the plans.
 test "it also wins at a real party, by reading the screen and typing commands" (seed: u64) {
-  var rng = random.new(seed), party = Party.new()
+  var rng = random.new(seed)
   sea = Sea.all[rng.below(Sea.all.size)]
-  names = five_names[..2 + rng.below(4)].map(name => Text(name))
-  for name in names { party.join(name) }
+  names = five_names[..2 + rng.below(4)]
+  var party = party_of(names)
   with Random = RiggedLuck {
     numbers: names.map(_ => rng.below(sea.most_iron - sea.least_iron + 1)),
   } {

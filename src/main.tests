@@ -27,6 +27,15 @@ fn gather(party_name: Str, names: [Text]) {
   for name in names { _ = receive(name) }
 }
 
+fn key_line_in(text: Str) -> Text {
+  text.lines().first_where(line => line.starts_with("join ")) else panic("no key in: {text}")
+}
+
+// Joins on a connection of the same name, and returns the line that gets the seat back.
+fn join_for_key(party_name: Str, name: Str) -> Text {
+  key_line_in(send(name, "join {party_name} {name}"))
+}
+
 test "friends hear each other come and go, and other parties don't" with scenarios {
   with_server(() => {
     expect receive("ann").starts_with("THE FIRST BREATH PARTY\n")
@@ -540,12 +549,14 @@ test "a wild mat plays on when nobody hints, and makes 5 on the last day" with s
 
 test "a party ends when its last person goes, even at sea" with scenarios {
   with_server(() => {
-    gather("pool", ["ann"])
+    old_line = join_for_key("pool", "ann")
     _ = send("ann", "invite moss")
     _ = send("ann", each("look", "start 3"))
     _ = send("ann", "quit")
-    expect send("bob", "join pool moss").contains("moss drifts in. Here: moss.\n")
-    expect send("bob", "look").contains("Type start for sea 1,")
+
+    reply = send("ann again", old_line)
+    expect reply.contains("ann drifts in. Here: ann.\n") and key_line_in(reply) != old_line
+    expect send("ann again", "look").contains("Type start for sea 1,")
   })
 }
 
@@ -604,5 +615,133 @@ test "a stand-in who ends the sea leaves, and an invited mat stays" with scenari
     expect made_by("bob (wild)", ending) == [5]
     expect ending.contains("\nbob drifts away. Here: ann, moss (wild).\n")
     expect send("ann", "start").contains("Day 1 of 5")
+  })
+}
+
+test "each person is privately told a key of ten random letters" with scenarios {
+  with_server(() => {
+    var keys = Set<Text>(), letters = Set<u8>()
+    gather("pool", ["ann"])
+    for _ in 0..40 {
+      key = Text(join_for_key("pool", "bob").strip_prefix("join pool bob ") else "")
+      expect key.size == 10 and keys.add(key) and not receive("ann").contains(key)
+      letters.extend(key.bytes)
+      close("bob")
+      wait(1s)
+    }
+
+    expect letters == Set.of("abcdefghijklmnopqrstuvwxyz".bytes)
+  })
+}
+
+test "a key brings a person back to the sea so far, and to their stand-in's plan" with scenarios {
+  with_server(() => {
+    (anns_line, bobs_line) = (join_for_key("pool", "ann"), join_for_key("pool", "bob"))
+    _ = send("ann", "start")
+    for name in ["ann", "bob"] { _ = send(name, "make 0") }
+    close("bob")
+    wait(1s)
+    for _ in 2..=3 { _ = send("ann", "make 0") }
+
+    _ = receive("bob")
+    for line in ["join pool bob", anns_line.replace(" ann ", " bob "), bobs_line + "a"] {
+      expect send("bob", line) == "That party is out at sea. Try again when they've finished it.\n"
+    }
+
+    recap = send("bob", bobs_line)
+    expect receive("ann") == "bob is back. Here: ann, bob.\n"
+    headings = recap.lines().filter(line => line.starts_with("---") or line.starts_with("Dusk"))
+    expect headings.map(line => line.words().first_where(word => word[0].is_digit()) else "")
+      == ["1", "1.", "2", "2.", "3", "3.", "4"]
+    expect recap.count("\n  bob        ?? (") == 2 and recap.count("\n  bob (wild) ?? (") == 2
+    expect recap.ends_with(
+      "You will make 3 oxygen. Waiting for ann.\nThat stands unless you change it before dusk.\n"
+    )
+
+    expect send("bob", "make 1") == "You will make 1 oxygen. Waiting for ann.\n"
+    expect send("ann", "make 0").starts_with("You will make 0 oxygen.\n\nDusk falls on day 4.")
+    expect send("ann", "make 0") == "You will make 0 oxygen. Waiting for bob.\n"
+
+    ending = send("bob", "make 2")
+    expect made_by("bob", ending) == [0, 1, 2] and made_by("bob (wild)", ending).size == 2
+    expect send("bob", "look").starts_with("Here: ann, bob.\n")
+  })
+}
+
+const replaced = "Your key was used on another connection, so this one is closed.\n"
+
+test "a key takes the seat from an old connection, at sea or in a full party" with scenarios {
+  with_server(() => {
+    gather("pool", ["ann"])
+    line = join_for_key("pool", "bob")
+    _ = send("ann", "start")
+    _ = send("ann", "make 1")
+    _ = receive("bob")
+
+    expect send("second", line).ends_with("make 4 send ann 2\n")
+    last_words = write_bytes("bob", "", 5s)
+    expect last_words.bytes() == replaced.bytes and last_words.is_closed()
+    close("bob")
+    wait(1s)
+    expect receive("ann") == "bob is back. Here: ann, bob.\n"
+    expect send("second", "make 1").contains("Dusk falls on day 1.")
+
+    _ = send("ann", "stop")
+    gather("pool", ["cy", "di", "ed"])
+    expect send("third", "join pool bob wrong").ends_with("That party already has 5 mats.\n")
+    expect send("third", line).starts_with("bob is back. Here: ann, bob, cy, di, ed.\n")
+    expect receive("second").ends_with(replaced)
+  })
+}
+
+test "between seas, a wrong key is no key, and no key fits an invited mat" with scenarios {
+  with_server(() => {
+    line = join_for_key("pool", "ann")
+    _ = send("ann", "invite moss")
+    name = each("ann", "moss")
+    key = each("wrongwrong", "7")
+    expect send("spy", "join pool {name} {key}").ends_with("already has a mat named {name}.\n")
+    expect send("spy", line.replace(" ann ", " moss ")).ends_with("a mat named moss.\n")
+    expect send("spy", line.replace(" ann ", " bob ")).starts_with("bob drifts in.")
+  })
+}
+
+test "what an old connection had already typed does nothing once its seat is taken" with scenarios {
+  with_server(() => {
+    gather("pool", ["ann"])
+    line = join_for_key("pool", "bob")
+    _ = receive("ann")
+
+    // The old connection is waiting out the pace of its command when the key arrives.
+    _ = tasks.all(
+      () => send("bob", each("start", "invite moss") + "\nquit"),
+      () => {
+        wait(20ms)
+        send("second", line)
+      },
+    )
+
+    expect receive("ann") == "bob is back. Here: ann, bob.\n"
+    expect send("second", "look").starts_with("Here: ann, bob.\n")
+  })
+}
+
+test "an old connection that's slow to read can outlast its party" with scenarios {
+  with_server(() => {
+    line = join_for_key("pool", "bob")
+    gather("pool", ["ann"])
+
+    // This fills bob's link, and part of his outbox.
+    _ = flood("ann", 160)
+    _ = send("second", line)
+    for name in ["ann", "second"] { _ = send(name, "quit") }
+    expect send("third", "join pool bob").contains("bob drifts in. Here: bob.\n")
+
+    unread = receive("bob")
+    expect unread.size > 70_000 and unread.count("wants to stop") == 160
+    expect unread.ends_with(replaced)
+    close("bob")
+    wait(1s)
+    expect send("third", "look").starts_with("Here: bob.\n")
   })
 }

@@ -1,9 +1,11 @@
 // One party: who is at it, the sea that they're playing, and what each of them has yet to be told.
 part party_secrecy
 
-import ./command { Action, Gift, Name }
+import sha256
+import ./command { Action, Gift, Name, PartyName }
 import ./custom
 import ./day { Hint, Oxygen, Plan, Seat, max_mats, min_mats }
+import ./diary { Diary }
 import ./festival
 import ./game { Record, View }
 import ./prose { marked }
@@ -20,16 +22,34 @@ pub data Outbox { text: Text = "", is_last: Bool = false }
 // Nobody reads a wild mat's news, so its outbox takes none.
 const closed_outbox = Outbox { is_last: true }
 
+// The connection that a person is using.
+pub data Link { id: Int }
+
+// All that's left to send on a connection that has lost its seat.
+pub data Parting { link: Link, text: Text }
+
 // Who plays a seat. A stand-in is a wild mat who holds a person's seat until the sea ends.
-type Player = person | stand_in | invited
+type Player = person(key: Text, link: Link) | stand_in(key: Text) | invited
+
+fn Player.key(self) -> Str? {
+  match self {
+    :person(key, _) | :stand_in(key) => key
+    :invited => none
+  }
+}
 
 type Guest { name: Name, player: Player, outbox: Outbox }
 
-fn Guest.is_wild(self) -> Bool { @player is not :person }
+fn Guest.is_wild(self) -> Bool { @player is not :person(_, _) }
 
 // A guest's place in the list is their seat. Nobody joins during a round, and one who leaves keeps
-// their seat, so no seat ever changes hands. If one did, its new mat might have seen its iron.
-pub type Party { guests: List<Guest> = [], round: Round? = none, next_sea: Sea = :shallows }
+// their key, so no seat ever goes to another person. If one did, they might have seen its iron.
+pub type Party {
+  name: PartyName,
+  guests: List<Guest> = [],
+  round: Round? = none,
+  next_sea: Sea = :shallows,
+}
   claim @guests.size <= max_mats
   claim every seat, guest in @guests {
     every earlier in 0..seat { @guests[earlier].name != guest.name }
@@ -42,7 +62,9 @@ pub type Party { guests: List<Guest> = [], round: Round? = none, next_sea: Sea =
   }
 
 spec fn has_same_seats(one: [Guest], another: [Guest]) -> Bool {
-  one.size == another.size and every seat, guest in one { guest.name == another[seat].name }
+  one.size == another.size and every seat, guest in one {
+    guest.name == another[seat].name and guest.player.key() == another[seat].player.key()
+  }
 }
 
 // Why a command did nothing, in words for the player who typed it.
@@ -52,11 +74,11 @@ spec fn Party.has(self, name: Str) -> Bool {
   any guest in @guests { guest.name == name }
 }
 
-pub fn Party.new() -> Party { Party {} }
+pub fn Party.new(name: PartyName) -> Party { Party { name } }
 
 pub fn Party.is_empty(self) -> Bool { @guests.is_empty() }
 
-pub fn Party.join(edit self, name: Name) fails Refusal {
+pub fn Party.join(edit self, name: Name, key: Str, link: Link) fails Refusal {
   claim never panics
   claim fails == ((old @round) is not none or (old @guests).size == 5 or (old self).has(name))
   claim if fails { self == old self } else { @has(name) }
@@ -65,8 +87,54 @@ pub fn Party.join(edit self, name: Name) fails Refusal {
     fail Refusal { reason: "That party is out at sea. Try again when they've finished it." }
   }
 
-  @admit(Guest { name, player: :person, outbox: Outbox {} })
-  @tell(@seat_of(name), "When everyone is here, type start. Type look to see the seas.\n")
+  @admit(Guest { name, player: :person(key, link), outbox: Outbox {} })
+  @tell(@seat_of(name), @way_back(name, key) + how_to_start)
+}
+
+const how_to_start = "When everyone is here, type start. Type look to see the seas.\n"
+
+fn Party.way_back(self, name: Name, key: Str) -> Text {
+  "To get your seat back, connect again and type this line. Keep it to yourself.\n"
+    + "join {@name} {name} {key}\n"
+}
+
+pub fn Party.is_key_to(self, name: Name, key: Str) -> Bool {
+  claim result == any guest in @guests { guest.name == name and guest.player.key() == key }
+
+  seat = @find(name) else return false
+  @guests[seat].player.key() is some(own) and sha256.constant_time_eq(own, key)
+}
+
+// Gives a person their seat back. Returns the parting for a connection that still held it.
+pub fn Party.come_back(edit self, name: Name, key: Str, link: Link) -> Parting? {
+  proved require @is_key_to(name, key)
+  claim never panics
+
+  seat = @seat_of(name)
+  parting =
+    @guests[seat].parting("Your key was used on another connection, so this one is closed.\n")
+  @guests[seat] = Guest { name, player: :person(key, link), outbox: Outbox {} }
+  @tell_everyone("{name} is back. {@roll_call()}\n")
+  @tell(seat, match @round {
+    some(playing) =>
+      catch_up(playing.diary_of(seat), playing.plan_of(seat), playing.who_has_chosen(), @names())
+    none => how_to_start
+  })
+
+  parting
+}
+
+fn catch_up(diary: Diary, own_plan: Plan?, has_chosen: [Bool], names: [Text]) -> Text {
+  proved require diary.mats() == names.size and has_chosen.size == names.size
+  proved require if own_plan?.hint is some(sent) { sent.to < names.size }
+
+  text = screen.recap(diary, names) + screen.progress(own_plan, has_chosen, names)
+  if own_plan is none { text } else { text + "That stands unless you change it before dusk.\n" }
+}
+
+fn Guest.parting(self, why: Str) -> Parting? {
+  :person(_, link) = @player else return none
+  Parting { link, text: @outbox.text + why }
 }
 
 pub fn Party.invite(edit self, host: Name, name: Name) fails Refusal {
@@ -122,7 +190,7 @@ pub fn Party.leave(edit self, name: Name) {
   claim @is_empty() == (every guest in old @guests { guest.name == name or guest.is_wild() })
   claim if not @is_empty() {
     every guest in old @guests {
-      guest.name == name or guest.player is :stand_in or @has(guest.name)
+      guest.name == name or guest.player is :stand_in(_) or @has(guest.name)
     }
   }
 
@@ -132,7 +200,7 @@ pub fn Party.leave(edit self, name: Name) {
   }
 
   if @guests.all(guest => guest.name == name or guest.is_wild()) {
-    self = Party.new()
+    self = Party.new(@name)
     return
   }
 
@@ -144,7 +212,8 @@ fn Party.stand_in(edit self, seat: Seat, why: Str) {
   proved require @round is not none and seat < @guests.size
 
   var playing = @round.take() else panic("a wild mat only stands in at sea")
-  @guests[seat].player = :stand_in
+  key = @guests[seat].player.key() else panic("only a person has a stand-in")
+  @guests[seat].player = :stand_in(key)
   @guests[seat].outbox = closed_outbox
   @tell_everyone("{why}, so a wild mat stands in. {@roll_call()}\n")
 
@@ -416,10 +485,10 @@ fn Party.see_off_stand_ins(edit self) {
 
   var farewells = ""
   for guest in @guests {
-    if guest.player is :stand_in { farewells += "{guest.name} drifts away. " }
+    if guest.player is :stand_in(_) { farewells += "{guest.name} drifts away. " }
   }
 
-  @guests.retain(guest => guest.player is not :stand_in)
+  @guests.retain(guest => guest.player is not :stand_in(_))
   if farewells != "" { @tell_everyone("\n{farewells}{@roll_call()}\n") }
 }
 

@@ -1,4 +1,4 @@
-import ./script { RiggedLuck }
+import ./script { RiggedLuck, arrive, party_of }
 
 const names: List<Name> = ["ann", "bob", "cy"]
 
@@ -15,8 +15,7 @@ fn Turn.action(self) -> Action {
 // after each, up to his first fizz or the end of the sea.
 fn sent_to_bob(sea: Sea, surplus: Surplus, turns: [Turn]) -> List<Text> {
   with Random = RiggedLuck { numbers: [3, surplus, 6] } {
-    var party = Party.new()
-    for name in names { party.join(name) }
+    var party = party_of(names)
     party.act("ann", :start(sea))
 
     var sent: List<Text> = [party.take_outbox("bob").text]
@@ -58,11 +57,9 @@ test "that holds through a whole sea with hints and a tide" {
 }
 
 test "a player who stops reading is cut off, and the others aren't" {
-  var party = Party.new()
-  party.join("ann")
-  party.join("bob")
+  var party = party_of(["ann", "bob"])
   for _ in 0..2000 {
-    party.join("cy")
+    arrive(edit party, "cy")
     party.leave("cy")
     expect not party.take_outbox("bob").is_last
   }
@@ -74,8 +71,7 @@ test "a player who stops reading is cut off, and the others aren't" {
 }
 
 test "any player may start a sea or stop it, and then it's the next one" {
-  var party = Party.new()
-  for name in names { party.join(name) }
+  var party = party_of(names)
   (starter, stopper) = (names[each(0..3)], names[each(0..3)])
   party.act(starter, :start(:gyre))
   party.act(stopper, :stop)
@@ -89,10 +85,10 @@ test "any player may start a sea or stop it, and then it's the next one" {
 type Visit = come(Three) | go(Three) | start(Three, Sea?) | stop(Three) | play(Turn)
 
 test "no order of comings, goings and commands breaks a party" (visits: List<Visit>) {
-  var party = Party.new()
+  var party = party_of([])
   for visit in visits {
     match visit {
-      :come(who) => party.join(names[who]) catch _ {}
+      :come(who) => arrive(edit party, names[who]) catch _ {}
       :go(who) => if party.is_here(who) { party.leave(names[who]) }
       :start(who, chosen) => party.act_if_here(who, :start(chosen))
       :stop(who) => party.act_if_here(who, :stop)

@@ -4,11 +4,21 @@ import random { Rng }
 import ./command { Action, Gift, Name }
 import ./day { Hint, Plan }
 import ./model { landings }
-import ./party { Party }
+import ./party { Link, Party }
 import ./sea { Sea }
 
 // Seats are in the order of joining, so these aren't in the alphabet's.
 pub const five_names: List<Name> = ["ed", "ann", "di", "bob", "cy"]
+
+pub fn key_for(name: Name) -> Text { name.pad_end(10, 'z') }
+
+pub fn arrive(edit party: Party, name: Name) { party.join(name, key_for(name), Link { id: 0 }) }
+
+pub fn party_of(names: [Name]) -> Party {
+  var party = Party.new("pool")
+  for name in names { arrive(edit party, name) }
+  party
+}
 
 // Gives the first numbers that it's asked for, and then always 0.
 pub data RiggedLuck { numbers: List<Int>, used: Size = 0 }
@@ -132,8 +142,7 @@ pub data Mail { morning: Text = "", dusk: Text = "" }
 // is part of the first morning. If the script ends before the sea does, that's called off in the
 // middle of the next morning, which counts as part of the last dusk.
 pub fn Script.play(self) -> List<List<Mail>> {
-  var party = Party.new(), days = List<List<Mail>>()
-  for name in @names { party.join(name) }
+  var party = party_of(@names), days = List<List<Mail>>()
   for name in @names { _ = party.take_outbox(name) }
   with Random = RiggedLuck { numbers: @deal.map(iron => iron - @sea.least_iron) } {
     party.act(@names[0], :start(@sea))

@@ -4,33 +4,68 @@ import clock
 import shared_state { SharedState, Table, Tx, Visitor }
 import tasks
 import ./command { Action, Name, PartyName }
-import ./party { Outbox, Party, Refusal }
+import ./party { Link, Outbox, Parting, Party, Refusal }
 
+const key_size = 10
 const party_changed = tasks.Notify.new()
 
 pub shared port Shared = SharedState<State>
 
-// A party lasts only while someone is connected to it, so the listener's limits bound this table.
-pub type State { parties: Table<Text, Party> = Table() }
+// A party lasts only while someone is connected to it, and a parting only while its connection is
+// open, so the listener's limits bound these tables. Partings are kept apart, since a connection
+// may be slow to read its last words, and by then its seat or its party may be gone.
+pub type State {
+  parties: Table<Text, Party> = Table(),
+  partings: Table<Int, Text> = Table(),  // by the id of a link
+  last_link_id: Int = 0,
+}
 
-fn State.visit_tables(edit self, edit visitor: Visitor) { @parties.visit(edit visitor) }
+fn State.visit_tables(edit self, edit visitor: Visitor) {
+  @parties.visit(edit visitor)
+  @partings.visit(edit visitor)
+}
+
+fn State.part_with(edit self, parting: Parting?) {
+  if parting is some(last) { @partings.put(last.link.id, last.text) }
+}
 
 pub fn new() -> SharedState<State> { shared_state.new(State {}, State.visit_tables) }
 
-// A player's place at a party. However their connection ends, this is dropped, and they leave.
-pub unique type Membership { party_name: PartyName, name: Name } cleanup leave(party_name, name)
+// A connection's place at a party, which it holds until it has a parting. However the connection
+// ends, this is dropped, and its player leaves.
+pub unique type Membership { party_name: PartyName, name: Name, link: Link }
+  cleanup leave(party_name, name, link)
 
-pub fn join(party_name: PartyName, name: Name) -> Membership fails Refusal {
-  shared_state.change(Shared, (state, tx) => {
-    state.parties.get_or_insert(party_name, Party.new()).join(name)
+// A key that doesn't fit the seat is ignored.
+pub fn join(party_name: PartyName, name: Name, typed_key: Text?) -> Membership fails Refusal {
+  link = shared_state.change(Shared, (state, tx) => {
+    state.last_link_id += 1
+    newest = Link { id: state.last_link_id }
+    edit party = state.parties.get_or_insert(party_name, Party.new(party_name))
+    if typed_key is some(key) and party.is_key_to(name, key) {
+      parting = party.come_back(name, key, newest)
+      state.part_with(parting)
+    } else {
+      party.join(name, new_key(), newest)
+    }
+
     tx.wake_all(news_of(party_name))
+    newest
   })
 
-  Membership { party_name, name }
+  Membership { party_name, name, link }
 }
 
-fn leave(party_name: PartyName, name: Name) {
+fn new_key() -> Text {
+  var key = ""
+  for _ in 0..key_size { key.push(u8('a' + clock.random_id(26))) }
+  key
+}
+
+fn leave(party_name: PartyName, name: Name, link: Link) {
   shared_state.change(Shared, (state, tx) => {
+    if state.partings.has(link.id) { return state.partings.remove(link.id) }
+
     state.parties.at_to_edit(party_name).leave(name)
     if state.parties.at(party_name).is_empty() { state.parties.remove(party_name) }
     tx.wake_all(news_of(party_name))
@@ -53,11 +88,14 @@ pub fn Membership.dismiss(self, name: Name) fails Refusal {
   @change_party(party => party.dismiss(name))
 }
 
+// A command that arrives on a connection that has lost its seat does nothing.
 fn Membership.change_party(
   self,
   change: pure fn(edit Party) fails Refusal allowing clock.Rerunnable,
 ) fails Refusal {
   shared_state.change(Shared, (state, tx) => {
+    if state.partings.has(@link.id) { return }
+
     change(edit state.parties.at_to_edit(@party_name))
     tx.wake_all(@news())
   })
@@ -67,12 +105,15 @@ fn Membership.change_party(
 pub fn Membership.news(self) -> tasks.Notify { news_of(@party_name) }
 
 pub fn Membership.has_news(self) -> Bool {
-  shared_state.read(Shared, state => state.parties.at(@party_name).has_news_for(@name))
+  shared_state.read(
+    Shared,
+    state => state.partings.has(@link.id) or state.parties.at(@party_name).has_news_for(@name),
+  )
 }
 
 pub fn Membership.take_outbox(self) -> Outbox {
-  shared_state.change(
-    Shared,
-    (state, _) => state.parties.at_to_edit(@party_name).take_outbox(@name),
-  )
+  shared_state.change(Shared, (state, _) => {
+    if state.partings.get(@link.id) is some(text) { return Outbox { text, is_last: true } }
+    state.parties.at_to_edit(@party_name).take_outbox(@name)
+  })
 }

@@ -46,6 +46,7 @@ const help = """
 
   COMMANDS
     join PARTY YOURNAME  meet your friends, who type the same PARTY
+    join PARTY NAME KEY  get your seat back, with the key that you were told
     start, or start 2    begin the next sea, or the one with that number
     make 4               make 4 oxygen today (you may change it until dusk)
     make 4 send bob 2    the same, but 2 of those bubbles go to bob
@@ -87,8 +88,8 @@ fn wait_to_join(edit connection: listener.Connection) -> Membership? {
       :quit => return none
       :invite(_) | :dismiss(_) | :act(_) =>
         connection.send("First join a party, as in: join tidepool ann\n")
-      :join(party_name, name) => {
-        return state.join(party_name, name) catch Refusal(refusal) {
+      :join(party_name, name, key) => {
+        return state.join(party_name, name, key) catch Refusal(refusal) {
           connection.send("{refusal.reason}\n")
           continue
         }
@@ -134,7 +135,7 @@ fn attend(edit connection: listener.Connection, membership: Membership) {
         :blank => {}
         :help => connection.send(help)
         :quit => return connection.send(farewell)
-        :join(_, _) => connection.send("You are already at a party.\n")
+        :join(_, _, _) => connection.send("You are already at a party.\n")
         :invite(name) => membership.invite(name)
         :dismiss(name) => membership.dismiss(name)
         :act(action) => membership.act(action)
