@@ -745,3 +745,25 @@ test "an old connection that's slow to read can outlast its party" with scenario
     expect send("third", "look").starts_with("Here: bob.\n")
   })
 }
+
+test "many connections with one key take turns, at the pace of any other join" with scenarios {
+  with_server(() => {
+    gather("pool", ["ann"])
+    line = join_for_key("pool", "bob")
+    _ = send("ann", each("look", "start"))
+    began = Clock.monotonic()
+    (heard, _) = tasks.all(
+      () => write_bytes_until("ann", "", 1s, _ => false).bytes().utf8_lossy(),
+      () => tasks.map_index(60, number => send("bob {number}", line)),
+    )
+
+    expect 10 < heard.count("bob is back.") <= 1 + (Clock.monotonic() - began).ms() / 50
+
+    // Each gets its turn, and one is left with the seat.
+    wait(5s)
+    news = heard + receive("ann")
+    expect news == "bob is back. Here: ann, bob.\n".repeat(60)
+    replies = tasks.map_index(60, number => send("bob {number}", "custom"))
+    expect replies.count(reply => reply.contains("THE CUSTOM")) == 1
+  })
+}

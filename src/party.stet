@@ -22,8 +22,8 @@ pub data Outbox { text: Text = "", is_last: Bool = false }
 // Nobody reads a wild mat's news, so its outbox takes none.
 const closed_outbox = Outbox { is_last: true }
 
-// The connection that a person is using.
-pub data Link { id: Int }
+// The connection that a person is using, and when it took their seat.
+pub data Link { id: Int, since: MonotonicTime }
 
 // All that's left to send on a connection that has lost its seat.
 pub data Parting { link: Link, text: Text }
@@ -36,6 +36,10 @@ fn Player.key(self) -> Str? {
     :person(key, _) | :stand_in(key) => key
     :invited => none
   }
+}
+
+fn Player.link(self) -> Link? {
+  if self is :person(_, link) { link } else { none }
 }
 
 type Guest { name: Name, player: Player, outbox: Outbox }
@@ -105,6 +109,8 @@ pub fn Party.is_key_to(self, name: Name, key: Str) -> Bool {
   @guests[seat].player.key() is some(own) and sha256.constant_time_eq(own, key)
 }
 
+pub fn Party.link_of(self, name: Name) -> Link? { @guests[try @find(name)].player.link() }
+
 // Gives a person their seat back. Returns the parting for a connection that still held it.
 pub fn Party.come_back(edit self, name: Name, key: Str, link: Link) -> Parting? {
   proved require @is_key_to(name, key)
@@ -133,8 +139,7 @@ fn catch_up(diary: Diary, own_plan: Plan?, has_chosen: [Bool], names: [Text]) ->
 }
 
 fn Guest.parting(self, why: Str) -> Parting? {
-  :person(_, link) = @player else return none
-  Parting { link, text: @outbox.text + why }
+  Parting { link: try @player.link(), text: @outbox.text + why }
 }
 
 pub fn Party.invite(edit self, host: Name, name: Name) fails Refusal {

@@ -12,7 +12,9 @@ pub const five_names: List<Name> = ["ed", "ann", "di", "bob", "cy"]
 
 pub fn key_for(name: Name) -> Text { name.pad_end(10, 'z') }
 
-pub fn arrive(edit party: Party, name: Name) { party.join(name, key_for(name), Link { id: 0 }) }
+pub fn arrive(edit party: Party, name: Name) {
+  party.join(name, key_for(name), Link { id: 0, since: Clock.monotonic() })
+}
 
 pub fn party_of(names: [Name]) -> Party {
   var party = Party.new("pool")

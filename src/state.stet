@@ -36,13 +36,17 @@ pub fn new() -> SharedState<State> { shared_state.new(State {}, State.visit_tabl
 pub unique type Membership { party_name: PartyName, name: Name, link: Link }
   cleanup leave(party_name, name, link)
 
-// A key that doesn't fit the seat is ignored.
-pub fn join(party_name: PartyName, name: Name, typed_key: Text?) -> Membership fails Refusal {
-  link = shared_state.change(Shared, (state, tx) => {
+// A key that doesn't fit the seat is ignored. Returns none, and leaves the seat alone, if the key
+// fits but another connection took the seat less than `pace` ago.
+pub fn join(party_name: PartyName, name: Name, typed_key: Text?, pace: Duration) -> Membership?
+    fails Refusal {
+  link: Link? = shared_state.change(Shared, (state, tx) => {
     state.last_link_id += 1
-    newest = Link { id: state.last_link_id }
+    newest = Link { id: state.last_link_id, since: Clock.monotonic() }
     edit party = state.parties.get_or_insert(party_name, Party.new(party_name))
     if typed_key is some(key) and party.is_key_to(name, key) {
+      if party.link_of(name) is some(held) and newest.since - held.since < pace { return none }
+
       parting = party.come_back(name, key, newest)
       state.part_with(parting)
     } else {
@@ -53,7 +57,7 @@ pub fn join(party_name: PartyName, name: Name, typed_key: Text?) -> Membership f
     newest
   })
 
-  Membership { party_name, name, link }
+  Membership { party_name, name, link: try link }
 }
 
 fn new_key() -> Text {

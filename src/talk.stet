@@ -2,7 +2,7 @@
 import net
 import tasks
 import server/listener
-import ./command { Command, Misread }
+import ./command { Command, Misread, Name, PartyName }
 import ./party { Refusal }
 import ./state { Membership }
 
@@ -89,12 +89,21 @@ fn wait_to_join(edit connection: listener.Connection) -> Membership? {
       :invite(_) | :dismiss(_) | :act(_) =>
         connection.send("First join a party, as in: join tidepool ann\n")
       :join(party_name, name, key) => {
-        return state.join(party_name, name, key) catch Refusal(refusal) {
+        return take_seat(party_name, name, key) catch Refusal(refusal) {
           connection.send("{refusal.reason}\n")
           continue
         }
       }
     }
+  }
+}
+
+// A key can take a seat from a connection that's still keeping pace, so here it's the newcomer who
+// waits. Returns none if that wait is interrupted.
+fn take_seat(party_name: PartyName, name: Name, key: Text?) -> Membership? fails Refusal {
+  loop {
+    if state.join(party_name, name, key, pace) is some(membership) { return membership }
+    if tasks.sleep(pace) is not :woke { return none }
   }
 }
 
