@@ -15,6 +15,7 @@ import ./screen
 import ./sea { Sea }
 
 const max_outbox_size = 64 << 10  // A player who falls further behind than this is disconnected.
+const patience = 2m  // How old a morning has to be before a person who hasn't chosen is dismissed.
 
 // What a player has yet to be sent. If `is_last` is set, their connection ends after that.
 pub data Outbox { text: Text = "", is_last: Bool = false }
@@ -172,19 +173,41 @@ fn Party.admit(edit self, take guest: Guest) fails Refusal {
   @tell_everyone("{name} drifts in. {@roll_call()}\n")
 }
 
-pub fn Party.dismiss(edit self, name: Name) fails Refusal {
+// Sends away a wild mat between seas, or an idle person at sea. Returns that person's parting.
+pub fn Party.dismiss(edit self, host: Name, name: Name, now: MonotonicTime) -> Parting?
+    fails Refusal {
   claim never panics
 
   seat = @find(name) else fail @nobody_named(name)
-  if not @guests[seat].is_wild() {
-    fail Refusal { reason: "Between seas, only a wild mat can be dismissed." }
+  if @refusal_to_dismiss(host, seat, now) is some(reason) { fail Refusal { reason } }
+
+  :person(key, _) = @guests[seat].player else {
+    @see_off(seat)
+    return none
   }
 
-  if @round is not none {
-    fail Refusal { reason: "A wild mat can only be dismissed between seas." }
+  parting = @guests[seat].parting(
+    "{host} has dismissed you, since you hadn't chosen, and a wild mat stands in.\n{@way_back(name, key)}"
+  )
+  @stand_in(seat, "{host} has dismissed {name}")
+  parting
+}
+
+fn Party.refusal_to_dismiss(self, host: Name, seat: Seat, now: MonotonicTime) -> Text? {
+  proved require seat < @guests.size
+
+  guest = @guests[seat]
+  playing = @round else {
+    return if guest.is_wild() { none } else { "Between seas, only a wild mat can be dismissed." }
   }
 
-  @see_off(seat)
+  if guest.is_wild() { return "A wild mat can only be dismissed between seas." }
+  if guest.name == host { return "You can't dismiss yourself. Type quit to leave." }
+  if playing.plan_of(seat) is not none { return "{guest.name} has already chosen." }
+
+  left = patience - (now - playing.dawn)
+  if left <= 0s { return none }
+  "It's too early. {guest.name} has {left.ms().ceil_div(1000).with_noun("second", "seconds")} left to choose."
 }
 
 pub fn Party.leave(edit self, name: Name) {

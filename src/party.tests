@@ -110,3 +110,16 @@ fn Party.act_if_here(edit self, who: Three, action: Action) {
     @act(names[who], action) catch _ {}
   }
 }
+
+test "a person can be dismissed from the very moment that the morning is two minutes old" {
+  var party = party_of(names)
+  dawn = Clock.monotonic()
+  party.act("ann", :start(none))
+  before = copy party
+  expect party.dismiss("ann", "bob", dawn + 119_999ms) fails Refusal {
+    reason: "It's too early. bob has 1 second left to choose.",
+  }
+
+  expect party == before
+  expect party.dismiss("ann", "bob", dawn + 120s) is not none
+}

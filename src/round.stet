@@ -6,7 +6,13 @@ import ./diary { Diary }
 import ./game { Belch, Game, least_belch, most_belch }
 import ./sea { Sea }
 
-pub type Round { pub readonly game: Game, diaries: List<Diary>, plans: List<Plan?> }
+// `dawn` is when this morning began.
+pub type Round {
+  pub readonly game: Game,
+  pub readonly dawn: MonotonicTime,
+  diaries: List<Diary>,
+  plans: List<Plan?>,
+}
   claim @plans.size == @game.mats() and @diaries.size == @game.mats()
   claim every seat, diary in @diaries {
     diary.seat() == seat
@@ -50,7 +56,7 @@ pub fn Round.deal(sea: Sea, are_wild: [Bool]) -> Round {
   for _ in are_wild { iron.push(random_between(sea.least_iron, sea.most_iron)) }
   dealt = Game.new(sea, iron)
   diaries = List.filled_by(are_wild.size, seat => Diary.new(dealt.view(seat), are_wild))
-  Round { game: dealt, plans: plans_at_dawn(diaries, are_wild), diaries }
+  Round { game: dealt, dawn: Clock.monotonic(), plans: plans_at_dawn(diaries, are_wild), diaries }
 }
 
 fn plans_at_dawn(diaries: [Diary], are_wild: [Bool]) -> List<Plan?> {
@@ -91,7 +97,7 @@ pub fn Round.choose(edit self, seat: Seat, plan: Plan) {
   require if plan.hint is some(hint) { hint.to < @plans.size and hint.to != seat }
 
   // Choosing changes nothing that anyone is shown of the sea.
-  claim @game == old @game and @diaries == old @diaries
+  claim @game == old @game and @dawn == old @dawn and @diaries == old @diaries
   claim every other, chosen in @plans {
     if other == seat { chosen == plan } else { chosen == (old @plans)[other] }
   }
@@ -102,7 +108,7 @@ pub fn Round.choose(edit self, seat: Seat, plan: Plan) {
 // A wild mat takes over the seat. A plan that it already has stands.
 pub fn Round.stand_in(edit self, seat: Seat) {
   proved require seat < @game.mats()
-  claim @game == old @game and @diaries == old @diaries
+  claim @game == old @game and @dawn == old @dawn and @diaries == old @diaries
   claim every other, chosen in old @plans {
     if other == seat and chosen is none {
       @plans[other] is some(plan) and plan.is_wild
@@ -161,6 +167,7 @@ pub fn Round.end_day(edit self, are_wild: [Bool]) -> Bool {
   if @game.ending is none {
     for seat in 0..plans.size { @diaries[seat].add(@game.view(seat), are_wild) }
     @plans = plans_at_dawn(@diaries, are_wild)
+    @dawn = Clock.monotonic()
   }
 
   true

@@ -81,26 +81,34 @@ fn news_of(party_name: PartyName) -> tasks.Notify { party_changed.derive_from_te
 pub fn Membership.act(self, action: Action) fails Refusal {
   proved require action.is_affordable()
 
-  @change_party(party => party.act(@name, action))
+  @change_party(party => {
+    party.act(@name, action)
+    none
+  })
 }
 
 pub fn Membership.invite(self, name: Name) fails Refusal {
-  @change_party(party => party.invite(@name, name))
+  @change_party(party => {
+    party.invite(@name, name)
+    none
+  })
 }
 
 pub fn Membership.dismiss(self, name: Name) fails Refusal {
-  @change_party(party => party.dismiss(name))
+  @change_party(party => party.dismiss(@name, name, Clock.monotonic()))
 }
 
-// A command that arrives on a connection that has lost its seat does nothing.
+// A command that arrives on a connection that has lost its seat does nothing. One that takes
+// away a friend's seat returns their parting.
 fn Membership.change_party(
   self,
-  change: pure fn(edit Party) fails Refusal allowing clock.Rerunnable,
+  change: pure fn(edit Party) -> Parting? fails Refusal allowing clock.Rerunnable,
 ) fails Refusal {
   shared_state.change(Shared, (state, tx) => {
     if state.partings.has(@link.id) { return }
 
-    change(edit state.parties.at_to_edit(@party_name))
+    parting = change(edit state.parties.at_to_edit(@party_name))
+    state.part_with(parting)
     tx.wake_all(@news())
   })
 }

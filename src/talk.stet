@@ -53,6 +53,8 @@ const help = """
     look                 see the bays again, or the seas that you could play
     invite moss          between seas, seat a wild mat, which the server plays
     dismiss moss         between seas, send a wild mat away
+    dismiss bob          have a wild mat stand in, if bob hasn't chosen after
+                         two minutes
     custom               learn how wild mats play, which wins if everyone does it
     stop                 call off this sea, for everyone
     quit                 drift away
