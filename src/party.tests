@@ -1,4 +1,4 @@
-import ./script { RiggedLuck, arrive, party_of }
+import ./script { RiggedLuck, arrive, come_back, key_for, party_of }
 
 const names: List<Name> = ["ann", "bob", "cy"]
 
@@ -82,7 +82,15 @@ test "any player may start a sea or stop it, and then it's the next one" {
   }
 }
 
-type Visit = come(Three) | go(Three) | start(Three, Sea?) | stop(Three) | play(Turn)
+type Visit =
+  | come(Three)
+  | go(Three)
+  | start(Three, Sea?)
+  | stop(Three)
+  | play(Turn)
+  | invite(Three, Three)
+  | dismiss(Three, Three)
+  | come_back(Three)
 
 test "no order of comings, goings and commands breaks a party" (visits: List<Visit>) {
   var party = party_of([])
@@ -93,10 +101,26 @@ test "no order of comings, goings and commands breaks a party" (visits: List<Vis
       :start(who, chosen) => party.act_if_here(who, :start(chosen))
       :stop(who) => party.act_if_here(who, :stop)
       :play(turn) => party.act_if_here(turn.seat, turn.action())
+      :invite(who, mat) => if party.is_here(who) {
+        party.invite(names[who], names[mat]) catch _ {}
+      }
+      :dismiss(who, mat) => if party.is_here(who) {
+        _ = party.dismiss(names[who], names[mat], Clock.monotonic() + 2m) catch _ {}
+      }
+      :come_back(who) => if party.is_key_to(names[who], key_for(names[who])) {
+        come_back(edit party, names[who])
+      }
     }
 
+    expect party.is_empty() or party.guests.any(guest => not guest.is_wild())
     if party.round is some(playing) {
       expect playing.game.mats() == party.guests.size and playing.game.ending is none
+      expect playing.who_has_chosen().has(false)
+      for seat, guest in party.guests {
+        expect playing.who_has_chosen()[seat] or not guest.is_wild()
+      }
+    } else {
+      expect not party.guests.any(guest => guest.player is :stand_in(_))
     }
   }
 }

@@ -16,6 +16,11 @@ pub fn arrive(edit party: Party, name: Name) {
   party.join(name, key_for(name), Link { id: 0, since: Clock.monotonic() })
 }
 
+pub fn come_back(edit party: Party, name: Name) {
+  if not party.is_key_to(name, key_for(name)) { panic("{name} has no seat") }
+  _ = party.come_back(name, key_for(name), Link { id: 0, since: Clock.monotonic() })
+}
+
 pub fn party_of(names: [Name]) -> Party {
   var party = Party.new("pool")
   for name in names { arrive(edit party, name) }
