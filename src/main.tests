@@ -890,3 +890,19 @@ test "help has the commands for wild mats and keys" with scenarios {
     }
   })
 }
+
+test "a flood of seas with the widest mornings is under 20 KB of news a second" with scenarios {
+  with_server(() => {
+    gather("pool", ["aaaaaaaaaa", "chatterbox"])
+    for letter in ["b", "c", "d"] { _ = send("chatterbox", "invite {letter.repeat(10)}") }
+    _ = receive("aaaaaaaaaa")
+
+    began = Clock.monotonic()
+    (heard, _) = tasks.all(
+      () => write_bytes_until("aaaaaaaaaa", "", 5s, _ => false).bytes().size,
+      () => write_bytes_until("chatterbox", "start 5\nmake 1\nstop\n".repeat(200), 5s, _ => false),
+    )
+
+    expect 0 < heard < 20 * (Clock.monotonic() - began).ms()
+  })
+}

@@ -18,6 +18,7 @@ fn main() {
   if Exec.stream(server, :output)?.next() is none { panic("the server didn't start") }
 
   _ = tasks.map_index(parties, number => play(port, "party-{number}"))
+  _ = tasks.map_index(parties, number => come_back(port, "wild-{number}"))
 
   if exec.stop(server, :term, 10s) is not :exited(0) { panic("the server didn't stop cleanly") }
 }
@@ -47,6 +48,40 @@ fn play(port: net.Port, party: Str) {
     if not ending.contains("SURPRISE!") or not ending.contains("Every bubble is accounted for") {
       panic("{party} had no festival, or no rock: {ending}")
     }
+  }
+}
+
+// A person quits on the first day, and comes back on the last to the longest recap there is.
+fn come_back(port: net.Port, party: Str) {
+  host = net.connect("127.0.0.1", port)
+  host.add("join {party} {names[0]}\n".bytes)
+  for name in names[2..] { host.add("invite {name}\n".bytes) }
+  _ = read_until(host, "{names[4]} drifts in.")
+
+  first = net.connect("127.0.0.1", port)
+  first.add("join {party} {names[1]}\n".bytes)
+  greeting = read_until(first, "When everyone is here")
+  key_line = greeting.lines().first_where(line => line.starts_with("join ")) else panic("no key")
+  first.add("start 5\nquit\n".bytes)
+  _ = read_until(host, "a wild mat stands in")
+
+  host.add("make 3 send {names[1]} 3\n".repeat(days - 1).bytes)
+  _ = read_until(host, "--- Day {days} of")
+
+  second = net.connect("127.0.0.1", port)
+  second.add("{key_line}\n".bytes)
+  recap = read_until(second, "That stands")
+  if recap.count("?? (") != days or recap.count("Dusk falls") != days - 1 {
+    panic("{party} had the wrong recap: {recap}")
+  }
+
+  host.add("make 5\n".bytes)
+  rocks = [host, second].map(client => {
+    Text(read_until(client, "Type start for").cut_text("splits a rock").1 else panic("no rock"))
+  })
+
+  if rocks[0].cut_text("Type start").0 != rocks[1].cut_text("Type start").0 {
+    panic("{party} had two rocks")
   }
 }
 
