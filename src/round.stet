@@ -10,7 +10,7 @@ import ./sea { Sea }
 pub type Round {
   pub readonly game: Game,
   pub readonly dawn: MonotonicTime,
-  diaries: List<Diary>,
+  diaries: Frozen<List<Diary>>,  // Every command copies the round, and these only change at dawn.
   plans: List<Plan?>,
 }
   claim @plans.size == @game.mats() and @diaries.size == @game.mats()
@@ -56,7 +56,12 @@ pub fn Round.deal(sea: Sea, are_wild: [Bool]) -> Round {
   for _ in are_wild { iron.push(random_between(sea.least_iron, sea.most_iron)) }
   dealt = Game.new(sea, iron)
   diaries = List.filled_by(are_wild.size, seat => Diary.new(dealt.view(seat), are_wild))
-  Round { game: dealt, dawn: Clock.monotonic(), plans: plans_at_dawn(diaries, are_wild), diaries }
+  Round {
+    game: dealt,
+    dawn: Clock.monotonic(),
+    plans: plans_at_dawn(diaries, are_wild),
+    diaries: Frozen.of(diaries),
+  }
 }
 
 fn plans_at_dawn(diaries: [Diary], are_wild: [Bool]) -> List<Plan?> {
@@ -165,8 +170,10 @@ pub fn Round.end_day(edit self, are_wild: [Bool]) -> Bool {
   @game.dusk(plans, belches)
   @plans = List.filled(plans.size, none)
   if @game.ending is none {
-    for seat in 0..plans.size { @diaries[seat].add(@game.view(seat), are_wild) }
-    @plans = plans_at_dawn(@diaries, are_wild)
+    var diaries: List<Diary> = copy @diaries.value
+    for seat in 0..plans.size { diaries[seat].add(@game.view(seat), are_wild) }
+    @plans = plans_at_dawn(diaries, are_wild)
+    @diaries = Frozen.of(diaries)
     @dawn = Clock.monotonic()
   }
 
