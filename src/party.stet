@@ -8,9 +8,8 @@ import ./day { Hint, Oxygen, Plan, Seat, max_mats, min_mats }
 import ./diary { Diary }
 import ./festival
 import ./game { Record, View }
-import ./prose { marked }
 import ./rock
-import ./round { Round }
+import ./round { Round, wild_plan }
 import ./screen
 import ./sea { Sea }
 
@@ -62,9 +61,45 @@ pub type Party {
   claim if @round is some(playing) {
     playing.game.mats() == @guests.size and playing.game.ending is none
   }
+  // A sea is always waiting for somebody, and never for a wild mat.
+  claim if @round is some(playing) { is_waiting_for_people(playing, @guests) }
   claim every method {
     if (old @round) is not none and @round is not none { has_same_seats(@guests, old @guests) }
   }
+  // At sea, the only way for a connection to get a seat is with that seat's key.
+  claim every method except [come_back] {
+    if (old @round) is not none and @round is not none {
+      every seat, guest in @guests {
+        guest.is_wild() or guest.player == (old @guests)[seat].player
+      }
+    }
+  }
+
+spec fn is_waiting_for_people(playing: Round, guests: [Guest]) -> Bool {
+  playing.game.mats() == guests.size
+    and (any seat in 0..guests.size { playing.plan_of(seat) is none })
+    and every seat, guest in guests {
+      if guest.is_wild() { playing.plan_of(seat) is not none }
+    }
+}
+
+// The same people and wild mats are in the same seats.
+spec fn Party.has_players_of(self, before: Party) -> Bool {
+  @players() == before.players()
+    and @names() == before.names()
+    and @are_wild() == before.are_wild()
+    and @guests.size == before.guests.size
+    and every seat, guest in @guests {
+      guest.name == before.guests[seat].name and guest.player == before.guests[seat].player
+    }
+}
+
+spec fn Party.players(self) -> [(Name, Player)] { @guests.map(guest => (guest.name, guest.player)) }
+
+// The stand-ins have gone, and the rest are in the same order.
+spec fn Party.has_stayers_of(self, before: Party) -> Bool {
+  @players() == before.players().filter(((_, player)) => player is not :stand_in(_))
+}
 
 spec fn has_same_seats(one: [Guest], another: [Guest]) -> Bool {
   one.size == another.size and every seat, guest in one {
@@ -117,16 +152,31 @@ pub fn Party.come_back(edit self, name: Name, key: Str, link: Link) -> Parting? 
   proved require @is_key_to(name, key)
   claim never panics
 
-  seat = @seat_of(name)
+  // The sea and every plan are as they were, and no other seat changes hands.
+  claim @round == old @round and @names() == (old self).names()
+  claim every seat, guest in old @guests {
+    if guest.name == name {
+      @guests[seat].player == :person(key, link) and result?.link == guest.player.link()
+    } else {
+      @guests[seat].player == guest.player
+    }
+  }
+
+  claim every seat in 0..@guests.size { is_told_of_return(old self, self, seat, name) }
+
+  seat = @find(name) else panic("a key is to a seat")
   parting =
     @guests[seat].parting("Your key was used on another connection, so this one is closed.\n")
   @guests[seat] = Guest { name, player: :person(key, link), outbox: Outbox {} }
   @tell_everyone("{name} is back. {@roll_call()}\n")
-  @tell(seat, match @round {
-    some(playing) =>
-      catch_up(playing.diary_of(seat), playing.plan_of(seat), playing.who_has_chosen(), @names())
-    none => how_to_start
-  })
+  if @round is some(playing) {
+    @tell(
+      seat,
+      catch_up(playing.diary_of(seat), playing.plan_of(seat), playing.who_has_chosen(), @names()),
+    )
+  } else {
+    @tell(seat, how_to_start)
+  }
 
   parting
 }
@@ -176,10 +226,27 @@ fn Party.admit(edit self, take guest: Guest) fails Refusal {
 // Sends away a wild mat between seas, or an idle person at sea. Returns that person's parting.
 pub fn Party.dismiss(edit self, host: Name, name: Name, now: MonotonicTime) -> Parting?
     fails Refusal {
-  claim never panics
+  claim never panics except [Party.seat_of]
+  claim if fails { self == old self }
+  claim succeeds == any seat, guest in old @guests {
+    guest.name == name and match old @round {
+      some(was) => not guest.is_wild()
+        and name != host
+        and was.plan_of(seat) is none
+        and now - was.dawn >= 120s
+      none => guest.is_wild()
+    }
+  }
+
+  claim if succeeds and old @round is none { result is none and is_seen_off(old self, self, name) }
+  claim if succeeds and old @round is not none {
+    seat = (old self).seat_of(name)
+    result?.link == (old @guests)[seat].player.link()
+      and is_stood_in(old self, self, seat, "{host} has dismissed {name}")
+  }
 
   seat = @find(name) else fail @nobody_named(name)
-  if @refusal_to_dismiss(host, seat, now) is some(reason) { fail Refusal { reason } }
+  if @refusal_to_dismiss(@seat_of(host), seat, now) is some(reason) { fail Refusal { reason } }
 
   :person(key, _) = @guests[seat].player else {
     @see_off(seat)
@@ -193,7 +260,7 @@ pub fn Party.dismiss(edit self, host: Name, name: Name, now: MonotonicTime) -> P
   parting
 }
 
-fn Party.refusal_to_dismiss(self, host: Name, seat: Seat, now: MonotonicTime) -> Text? {
+fn Party.refusal_to_dismiss(self, host: Seat, seat: Seat, now: MonotonicTime) -> Text? {
   proved require seat < @guests.size
 
   guest = @guests[seat]
@@ -202,7 +269,7 @@ fn Party.refusal_to_dismiss(self, host: Name, seat: Seat, now: MonotonicTime) ->
   }
 
   if guest.is_wild() { return "A wild mat can only be dismissed between seas." }
-  if guest.name == host { return "You can't dismiss yourself. Type quit to leave." }
+  if seat == host { return "You can't dismiss yourself. Type quit to leave." }
   if playing.plan_of(seat) is not none { return "{guest.name} has already chosen." }
 
   left = patience - (now - playing.dawn)
@@ -213,18 +280,13 @@ fn Party.refusal_to_dismiss(self, host: Name, seat: Seat, now: MonotonicTime) ->
 pub fn Party.leave(edit self, name: Name) {
   claim never panics except [Party.seat_of]
 
-  // The party ends with its last person. Otherwise the others stay, and so does any sea, unless its
-  // last dusk was only waiting for this seat.
-  claim @is_empty() == (every guest in old @guests { guest.name == name or guest.is_wild() })
-  claim if not @is_empty() {
-    every guest in old @guests {
-      guest.name == name or guest.player is :stand_in(_) or @has(guest.name)
-    }
-  }
-
-  claim if old @round is none { @round is none and not @has(name) }
-  claim if old @round is some(was) and @round is none and not @is_empty() {
-    is_last_to_choose(was, (old self).seat_of(name))
+  // The party ends with its last person. Otherwise the others stay, and at sea so does the seat.
+  claim if every guest in old @guests { guest.name == name or guest.is_wild() } {
+    @is_empty()
+  } else if old @round is none {
+    is_seen_off(old self, self, name)
+  } else {
+    is_stood_in(old self, self, (old self).seat_of(name), "{name} has gone")
   }
 
   if @guests.all(guest => guest.name == name or guest.is_wild()) {
@@ -237,7 +299,9 @@ pub fn Party.leave(edit self, name: Name) {
 }
 
 fn Party.stand_in(edit self, seat: Seat, why: Str) {
-  proved require @round is not none and seat < @guests.size
+  proved require @round is not none and seat < @guests.size and not @guests[seat].is_wild()
+  proved require any other, guest in @guests { other != seat and not guest.is_wild() }
+  claim is_stood_in(old self, self, seat, why)
 
   var playing = @round.take() else panic("a wild mat only stands in at sea")
   key = @guests[seat].player.key() else panic("only a person has a stand-in")
@@ -251,6 +315,7 @@ fn Party.stand_in(edit self, seat: Seat, why: Str) {
 
 fn Party.see_off(edit self, seat: Seat) {
   proved require @round is none and seat < @guests.size
+  claim is_seen_off(old self, self, (old @guests)[seat].name)
 
   gone = @guests.remove(seat)
   @tell_everyone("{gone.name} drifts away. {@roll_call()}\n")
@@ -259,7 +324,12 @@ fn Party.see_off(edit self, seat: Seat) {
 pub fn Party.act(edit self, name: Name, action: Action) fails Refusal {
   proved require action.is_affordable()
   claim never panics except [Party.seat_of]
-  claim @names() == (old self).names()
+  claim if old @round is not none and @round is none {
+    @has_stayers_of(old self)
+  } else {
+    @has_players_of(old self)
+  }
+
   claim if fails { self == old self }
 
   spec actor = (old self).seat_of(name)
@@ -344,9 +414,10 @@ fn Party.progress(self, playing: Round, seat: Seat) -> Text {
 }
 
 fn Party.start(edit self, chosen: Sea) fails Refusal {
+  proved require any guest in @guests { not guest.is_wild() }
   claim fails == (old @round is not none or @guests.size < 2)
   claim if succeeds { @round is some(playing) and playing.game.sea == chosen }
-  claim @names() == (old self).names()
+  claim @has_players_of(old self)
   claim if succeeds {
     every seat in 0..@guests.size { is_told(old self, self, seat, :start) }
   }
@@ -386,9 +457,14 @@ fn Party.address(self, sender: Seat, gift: Gift?) -> Hint? fails Refusal {
 }
 
 fn Party.choose(edit self, seat: Seat, plan: Plan) fails Refusal {
-  proved require seat < @guests.size
+  proved require seat < @guests.size and not @guests[seat].is_wild() and not plan.is_wild
   proved require if plan.hint is some(hint) { hint.to < @guests.size and hint.to != seat }
-  claim @names() == (old self).names()
+  claim if old @round is not none and @round is none {
+    @has_stayers_of(old self)
+  } else {
+    @has_players_of(old self)
+  }
+
   claim fails == (old @round is none)
   claim if fails { self == old self }
   claim if old @round is some(was) and @round is some(now) { is_choice(was, now, seat, plan) }
@@ -417,15 +493,21 @@ fn Party.choose(edit self, seat: Seat, plan: Plan) fails Refusal {
 }
 
 fn Party.begin_night(edit self, take playing: Round) {
-  proved require playing.game.mats() == @guests.size
-  claim @names() == (old self).names()
+  proved require @round is none and playing.game.mats() == @guests.size
+  proved require if playing.game.ending is none { is_waiting_for_people(playing, @guests) }
+  claim if playing.game.ending is none {
+    @has_players_of(old self)
+  } else {
+    @has_stayers_of(old self)
+  }
+
   claim if playing.game.ending is none {
     @round == playing and every seat, guest in old @guests {
       @guests[seat].outbox
         == guest.outbox.after_dusk(playing.game.view(seat), @names(), @are_wild())
     }
   } else {
-    @round == old @round
+    @round is none
   }
 
   @show_dusk(playing)
@@ -437,14 +519,14 @@ fn Party.begin_night(edit self, take playing: Round) {
 
 fn Party.show_dusk(edit self, playing: Round) {
   proved require playing.game.mats() == @guests.size
-  claim @names() == (old self).names()
+  claim @has_players_of(old self)
   claim every seat, guest in old @guests {
     @guests[seat].outbox == guest.outbox.plus(screen.dusk(playing.game.view(seat), @names()))
   }
 
   names = @names()
   for seat in 0..names.size {
-    invariant @names() == names and @guests.size == names.size
+    invariant @has_players_of(old self)
     invariant every other, guest in old @guests {
       @guests[other].outbox
         == if other < seat {
@@ -460,7 +542,7 @@ fn Party.show_dusk(edit self, playing: Round) {
 
 fn Party.show_morning(edit self, playing: Round) {
   proved require playing.game.mats() == @guests.size
-  claim @names() == (old self).names()
+  claim @has_players_of(old self)
   claim every seat, guest in old @guests {
     @guests[seat].outbox
       == guest.outbox.plus(screen.morning(playing.game.view(seat), @names(), @are_wild()))
@@ -469,7 +551,7 @@ fn Party.show_morning(edit self, playing: Round) {
   names = @names()
   are_wild = @are_wild()
   for seat in 0..names.size {
-    invariant @names() == names and @guests.size == names.size
+    invariant @has_players_of(old self)
     invariant every other, guest in old @guests {
       @guests[other].outbox
         == if other < seat {
@@ -485,7 +567,7 @@ fn Party.show_morning(edit self, playing: Round) {
 
 fn Party.call_off(edit self, why: Str) {
   proved require @round is not none
-  claim @round is none and @names() == (old self).names()
+  claim @round is none and @has_stayers_of(old self)
 
   var playing = @round.take() else panic("only a sea that has begun is called off")
   playing.call_off()
@@ -494,7 +576,8 @@ fn Party.call_off(edit self, why: Str) {
 }
 
 fn Party.finish(edit self, record: Record) {
-  proved require record.is_for(@guests.size)
+  proved require @round is none and record.is_for(@guests.size)
+  claim @round is none and @has_stayers_of(old self)
 
   @next_sea = if record.ending is :won { record.sea.next() else :shallows } else { record.sea }
   @tell_everyone(match record.ending {
@@ -510,6 +593,7 @@ fn Party.finish(edit self, record: Record) {
 
 fn Party.see_off_stand_ins(edit self) {
   proved require @round is none
+  claim @has_stayers_of(old self)
 
   var farewells = ""
   for guest in @guests {
@@ -540,14 +624,14 @@ fn Party.names(self) -> List<Name> { @guests.map(guest => guest.name) }
 
 fn Party.are_wild(self) -> List<Bool> { @guests.map(guest => guest.is_wild()) }
 
-fn Party.roll_call(self) -> Text {
-  "Here: {@guests.map(guest => marked(guest.name, guest.is_wild())).join(", ")}."
-}
+fn Party.roll_call(self) -> Text { screen.roll_call(@names(), @are_wild()) }
 
 fn Party.find(self, name: Name) -> Int? { @guests.find_where(guest => guest.name == name) }
 
+// The seat of a person who is connected.
 fn Party.seat_of(self, name: Name) -> Int {
-  @find(name) else panic("a player stays in the party until their connection leaves it")
+  if @find(name) is some(seat) and not @guests[seat].is_wild() { return seat }
+  panic("a connection only acts while it holds its seat")
 }
 
 fn Party.tell(edit self, seat: Seat, text: Str) {
@@ -557,7 +641,7 @@ fn Party.tell(edit self, seat: Seat, text: Str) {
 }
 
 fn Party.tell_others(edit self, seat: Seat, text: Str) {
-  claim @names() == (old self).names()
+  claim @has_players_of(old self)
   claim every other, guest in old @guests {
     @guests[other].outbox == if other == seat { guest.outbox } else { guest.outbox.plus(text) }
   }
@@ -568,7 +652,7 @@ fn Party.tell_others(edit self, seat: Seat, text: Str) {
 }
 
 fn Party.tell_everyone(edit self, text: Str) {
-  claim @names() == (old self).names()
+  claim @has_players_of(old self)
   claim every seat, guest in old @guests { @guests[seat].outbox == guest.outbox.plus(text) }
 
   for edit guest in @guests { guest.outbox.add(text) }

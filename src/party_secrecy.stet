@@ -102,10 +102,111 @@ spec fn is_choice(was: Round, now: Round, seat: Seat, plan: Plan) -> Bool {
       now.game.last_plan(other) == if other == seat { plan } else { was.plan_of(other) }
     }
   } else {
-    now.game == was.game and every other in 0..mats {
-      now.plan_of(other) == if other == seat { plan } else { was.plan_of(other) }
+    now.game == was.game and now.dawn == was.dawn and every other in 0..mats {
+      now.diary_of(other) == was.diary_of(other)
+        and now.plan_of(other) == if other == seat { plan } else { was.plan_of(other) }
     }
   }
+}
+
+// Between seas, the named mat has gone, and the rest are in the same order.
+spec fn is_seen_off(before: Party, after: Party, name: Str) -> Bool {
+  after.round is none
+    and after.guests.size == before.guests.size - 1
+    and any gone, leaver in before.guests {
+      leaver.name == name and every seat, guest in after.guests {
+        was = before.guests[if seat < gone { seat } else { seat + 1 }]
+        guest.name == was.name and guest.player == was.player
+      }
+    }
+}
+
+// A wild mat has taken the seat, and has chosen unless there was a plan already. The sea goes on,
+// unless its last dusk was only waiting for that. The rest are sent just the news, and any dusk.
+spec fn is_stood_in(before: Party, after: Party, seat: Seat, why: Str) -> Bool {
+  was = before.round else return false
+  now = after.round
+    else return is_last_to_choose(was, seat) and every other, guest in before.guests {
+      other == seat or guest.player is :stand_in(_) or after.has(guest.name)
+    }
+
+  is_choice(was, now, seat, was.plan_of(seat) else wild_plan(was.diary_of(seat)))
+    and after.names() == before.names()
+    and every other, guest in before.guests {
+      if other == seat {
+        after.guests[other].player is :stand_in(_)
+      } else {
+        after.guests[other].player == guest.player
+          and if guest.outbox.after_stand_in(
+            why,
+            is_last_to_choose(was, seat),
+            now.game.view(other),
+            after.names(),
+            after.are_wild(),
+          ) returns outbox {
+            after.guests[other].outbox == outbox
+          }
+      }
+    }
+}
+
+fn Outbox.after_stand_in(
+  self,
+  why: Str,
+  is_dusk: Bool,
+  view: View,
+  names: [Text],
+  are_wild: [Bool],
+) -> Outbox {
+  proved require view.is_for(names.size) and are_wild.size == names.size
+
+  outbox = @plus("{why}, so a wild mat stands in. {screen.roll_call(names, are_wild)}\n")
+  if is_dusk { outbox.after_dusk(view, names, are_wild) } else { outbox }
+}
+
+// At sea, a person who comes back is sent only their own seat's diary and plan. The rest are sent
+// just the news.
+spec fn is_told_of_return(before: Party, after: Party, seat: Seat, name: Str) -> Bool {
+  playing = before.round else return true
+  if before.guests[seat].name == name {
+    if outbox_on_return(
+      name,
+      playing.diary_of(seat),
+      playing.plan_of(seat),
+      playing.who_has_chosen(),
+      after.names(),
+      after.are_wild(),
+    ) returns outbox {
+      after.guests[seat].outbox == outbox
+    }
+  } else if before.guests[seat].outbox.after_return(
+    name,
+    after.names(),
+    after.are_wild(),
+  ) returns outbox {
+    after.guests[seat].outbox == outbox
+  }
+}
+
+fn Outbox.after_return(self, name: Str, names: [Text], are_wild: [Bool]) -> Outbox {
+  proved require are_wild.size == names.size
+
+  @plus("{name} is back. {screen.roll_call(names, are_wild)}\n")
+}
+
+fn outbox_on_return(
+  name: Str,
+  diary: Diary,
+  own_plan: Plan?,
+  has_chosen: [Bool],
+  names: [Text],
+  are_wild: [Bool],
+) -> Outbox {
+  proved require diary.mats() == names.size and has_chosen.size == names.size
+  proved require are_wild.size == names.size
+    and if own_plan?.hint is some(sent) { sent.to < names.size }
+
+  Outbox {}.after_return(name, names, are_wild).plus(catch_up(diary, own_plan, has_chosen, names))
 }
 
 fn Party.refusal_at_sea(self, seat: Seat, action: Action) -> Refusal? {
@@ -119,6 +220,6 @@ fn Party.refusal_at_sea(self, seat: Seat, action: Action) -> Refusal? {
 
 // Whether a command is refused at sea, and in what words, depends only on who is there.
 pub proof fn a_refusal_reveals_nothing(one: Party, another: Party, seat: Seat, action: Action) {
-  require one.names() == another.names()
+  require one.names() == another.names(), one.are_wild() == another.are_wild()
   claim one.refusal_at_sea(seat, action) == another.refusal_at_sea(seat, action)
 }

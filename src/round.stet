@@ -29,7 +29,7 @@ pub type Round {
     }
   }
 
-fn wild_plan(diary: Diary) -> Plan { Plan { ..custom.choose(diary), is_wild: true } }
+pub fn wild_plan(diary: Diary) -> Plan { Plan { ..custom.choose(diary), is_wild: true } }
 
 // The wild mats have chosen, and the people have yet to.
 pub spec fn Round.is_at_dawn(self, are_wild: [Bool]) -> Bool {
@@ -115,11 +115,8 @@ pub fn Round.stand_in(edit self, seat: Seat) {
   proved require seat < @game.mats()
   claim @game == old @game and @dawn == old @dawn and @diaries == old @diaries
   claim every other, chosen in old @plans {
-    if other == seat and chosen is none {
-      @plans[other] is some(plan) and plan.is_wild
-    } else {
-      @plans[other] == chosen
-    }
+    @plans[other]
+      == if other == seat and chosen is none { wild_plan(@diaries[seat]) } else { chosen }
   }
 
   if @plans[seat] is none { @plans[seat] = wild_plan(@diaries[seat]) }

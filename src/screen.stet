@@ -26,6 +26,18 @@ fn waters(sea: Sea) -> Str {
   }
 }
 
+pub fn roll_call(names: [Text], are_wild: [Bool]) -> Text {
+  proved require are_wild.size == names.size
+
+  "Here: {labels(names, are_wild).join(", ")}."
+}
+
+fn labels(names: [Text], are_wild: [Bool]) -> List<Text> {
+  proved require are_wild.size == names.size
+
+  List.filled_by(names.size, seat => marked(names[seat], are_wild[seat]))
+}
+
 pub fn arrival(sea: Sea) -> Text {
   heading = """
 
@@ -47,16 +59,16 @@ pub fn morning(view: View, names: [Text], are_wild: [Bool]) -> Text {
   today = view.days_played + 1
   last_chance = if today == view.sea.days { ", the last" } else { "" }
   var text = "\n--- Day {today} of {view.sea.days}{last_chance} ---\n"
-  labels = List.filled_by(names.size, seat => marked(names[seat], are_wild[seat]))
+  mats = labels(names, are_wild)
   var width = max_name_size
-  for label in labels { width = max(width, label.size) }
+  for label in mats { width = max(width, label.size) }
   for seat, iron in view.iron {
     gauge = match iron {
       some(amount) => "{"{amount}".pad_start(2)} {"#".repeat(amount)}".trim_end()
       none => "?? {own_bay(view)}"
     }
 
-    text.add("  {labels[seat].pad_end(width)} {gauge}\n")
+    text.add("  {mats[seat].pad_end(width)} {gauge}\n")
   }
 
   current = view.sea.current_on(today)

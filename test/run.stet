@@ -76,13 +76,12 @@ fn come_back(port: net.Port, party: Str) {
   }
 
   host.add("make 5\n".bytes)
-  rocks = [host, second].map(client => {
-    Text(read_until(client, "Type start for").cut_text("splits a rock").1 else panic("no rock"))
-  })
+  if read_rock(host) != read_rock(second) { panic("{party} had two rocks") }
+}
 
-  if rocks[0].cut_text("Type start").0 != rocks[1].cut_text("Type start").0 {
-    panic("{party} had two rocks")
-  }
+fn read_rock(client: net.Conn) -> Text {
+  ending = read_until(client, "Type start for")
+  (ending.cut_text("splits a rock").1 else panic("no rock in: {ending}")).cut_text("Type start").0
 }
 
 fn iron_shown(morning: Str, name: Str) -> Int? {
