@@ -1,9 +1,10 @@
 // The proof that every sea can be won, by mats who follow the custom and so go only by what they're
 // shown. The server never runs this.
 import ./custom
-import ./day { Current, Hint, Plan, inflow, are_valid }
+import ./day { Current, Hint, Plan, Seat, inflow, are_valid, max_mats, min_mats }
 import ./diary { Diary }
 import ./game { Belch, Game, is_deal }
+import ./round { Round }
 import ./sea { Sea }
 
 const talking_days = 2
@@ -31,29 +32,14 @@ fn play_day(edit played: Game, edit diaries: List<Diary>, deal: [Size], belch: B
 
   mats = played.mats()
   plans = diaries.map(each => custom.choose(each))
-  prove every seat in 0..mats { is_as_agreed(plans[seat], played, deal, seat) }
-
-  spec current = played.sea.current_on(played.days_played() + 1)
-  prove every bay in 0..mats {
-    if played.days_played() < talking_days {
-      3 <= inflow(plans, current, mats, bay) <= 5
-    } else {
-      inflow(plans, current, mats, bay) == plans[bay].made
-    }
-  } by {
-    if played.days_played() < talking_days {
-      talk_lands(plans, current, mats, bay)
-    } else {
-      silence_lands(plans, current, mats, bay)
-    }
-  }
-
   played.dusk(plans, List.filled(mats, belch))
   if played.ending is none {
     for seat in 0..mats {
       diaries[seat].add(played.view(seat), List.filled(mats, true))
     }
   }
+
+  proof stays_on_track(old played, old diaries, plans, played, diaries, deal)
 }
 
 // Plays a whole sea by the custom, and returns whether the mats won.
@@ -78,6 +64,113 @@ pub fn wins(sea: Sea, deal: [Size], belch: Belch) -> Bool {
   }
 
   played.ending == :won
+}
+
+// All that a party does to a round, short of calling it off. A person's return does nothing to it.
+pub type Event = person_chooses(Seat) | wild_mat_stands_in(Seat) | dusk_is_due([Bool; max_mats])
+
+// Deals a real round, in which any seats are wild on any morning, people follow the custom, and
+// stand-ins take over at any time. Returns false if it's lost.
+pub fn is_never_lost(sea: Sea, are_wild: [Bool], events: [Event]) -> Bool {
+  proved require min_mats <= are_wild.size <= max_mats
+  claim result
+  claim never panics
+
+  mats = are_wild.size
+  var playing = Round.deal(sea, are_wild)
+  spec deal = playing.game.all_iron()
+  for event in events {
+    invariant playing.game.mats() == mats and keeps_the_custom(playing, deal)
+
+    match event {
+      :person_chooses(seat) => if seat < mats {
+        playing.choose(seat, custom.choose(playing.diary_of(seat)))
+      }
+      :wild_mat_stands_in(seat) => if seat < mats { playing.stand_in(seat) }
+      :dusk_is_due(are_wild_now) => {
+        spec was = playing
+        if playing.end_day(are_wild_now[..mats]) {
+          proof stays_on_track(
+            was.game,
+            was.all_diaries(),
+            was.all_plans(),
+            playing.game,
+            playing.all_diaries(),
+            deal,
+          )
+          if playing.game.ending is some(ending) { return ending == :won }
+        }
+      }
+    }
+  }
+
+  true
+}
+
+spec fn keeps_the_custom(playing: Round, deal: [Size]) -> Bool {
+  is_on_track(playing.game, playing.all_diaries(), deal)
+    and every seat, diary in playing.all_diaries() {
+      if playing.plan_of(seat) is some(plan) { is_by_custom(plan, diary) }
+    }
+}
+
+spec fn is_by_custom(plan: Plan, diary: Diary) -> Bool {
+  plan.made == custom.choose(diary).made and plan.hint == custom.choose(diary).hint
+}
+
+proof fn custom_is_as_agreed(played: Game, diaries: [Diary], deal: [Size], seat: Int, plan: Plan) {
+  require is_on_track(played, diaries, deal),
+    0 <= seat < deal.size,
+    is_by_custom(plan, diaries[seat])
+  claim is_as_agreed(plan, played, deal, seat)
+}
+
+// If everyone follows the custom for a day, they're still on track, or have won on the last.
+proof fn stays_on_track(
+  was: Game,
+  diaries: [Diary],
+  plans: [Plan],
+  now: Game,
+  later: [Diary],
+  deal: [Size],
+) {
+  require is_on_track(was, diaries, deal), now.is_day_after(was, plans), later.size == deal.size
+  require every seat, plan in plans { is_by_custom(plan, diaries[seat]) }
+  require if now.ending is none {
+    every seat, diary in diaries { later[seat].views == diary.views + [now.view(seat)] }
+  }
+
+  claim if now.days_played() == now.sea.days {
+    now.ending == :won
+  } else {
+    is_on_track(now, later, deal)
+  }
+
+  mats = deal.size
+  prove every seat in 0..mats { is_as_agreed(plans[seat], was, deal, seat) } by {
+    custom_is_as_agreed(was, diaries, deal, seat, plans[seat])
+  }
+
+  current = was.sea.current_on(was.days_played() + 1)
+  prove every bay in 0..mats {
+    if was.days_played() < talking_days {
+      3 <= inflow(plans, current, mats, bay) <= 5
+    } else {
+      inflow(plans, current, mats, bay) == plans[bay].made
+    }
+  } by {
+    if was.days_played() < talking_days {
+      talk_lands(plans, current, mats, bay)
+    } else {
+      silence_lands(plans, current, mats, bay)
+    }
+  }
+
+  prove every seat in 0..mats { now.has_fizzed(seat) == (now.days_played() == now.sea.days) }
+  if now.days_played() < now.sea.days {
+    prove now.ending is none by { prove not now.has_fizzed(0) }
+    prove every seat in 0..mats { knows_enough(later[seat], now.sea, deal, seat) }
+  }
 }
 
 spec fn step_of(sea: Sea, iron: Int) -> Int { (iron - sea.least_iron) / step_size(sea) }

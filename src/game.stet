@@ -57,6 +57,7 @@ pub spec fn is_deal(sea: Sea, iron: [Size]) -> Bool {
 // Proofs in other modules may read these. Code can't.
 pub spec fn Game.days_played(self) -> Int { @layers.size }
 pub spec fn Game.iron_at(self, seat: Int) -> Int { @bays.get(seat)?.iron else 0 }
+pub spec fn Game.all_iron(self) -> [Size] { @bays.map(bay => bay.iron) }
 pub spec fn Game.soaked_at(self, seat: Int) -> Int { @bays.get(seat)?.soaked else 0 }
 
 pub spec fn Game.has_fizzed(self, seat: Int) -> Bool {
@@ -65,6 +66,30 @@ pub spec fn Game.has_fizzed(self, seat: Int) -> Bool {
 
 pub spec fn Game.last_plan(self, seat: Int) -> Plan? {
   (try (try @layers.last()).bands.get(seat)).plan
+}
+
+pub spec fn Game.was_refilled_at(self, seat: Int) -> Bool {
+  @bays.get(seat)?.was_refilled else false
+}
+
+// What one day with these plans does, leaving out the belches.
+pub spec fn Game.is_day_after(self, was: Game, plans: [Plan]) -> Bool {
+  @sea == was.sea
+    and @bays.size == was.bays.size
+    and plans.size == was.bays.size
+    and @days_played() == was.days_played() + 1
+    and (@ending is none) == (@ending != :won and @days_played() < @sea.days)
+    and (@ending == :won) == (every seat in 0..plans.size { @has_fizzed(seat) })
+    and every seat, plan in plans {
+      landed = inflow(plans, @sea.current_on(@layers.size), plans.size, seat)
+      @last_plan(seat) == plan
+        and @has_fizzed(seat) == (landed > was.iron_at(seat))
+        and if not @has_fizzed(seat) {
+          @iron_at(seat) == was.iron_at(seat) - landed
+            and @soaked_at(seat) == was.soaked_at(seat) + landed
+            and @was_refilled_at(seat) == was.was_refilled_at(seat)
+        }
+    }
 }
 
 pub fn Game.new(sea: Sea, iron: [Size]) -> Game {
@@ -121,6 +146,7 @@ pub fn Game.dusk(edit self, plans: [Plan], belches: [Belch]) {
   // Play goes on until the mats win or have had all their days.
   claim (@ending is none) == (@ending != :won and @layers.size < @sea.days)
   claim @ending != :called_off
+  claim @is_day_after(old self, plans)
 
   layer = day.settle(@bays.map(bay => bay.iron), plans, @sea.current_on(@layers.size + 1))
   has_won = layer.fizzed_together()

@@ -31,6 +31,10 @@ pub type Round {
 
 pub fn wild_plan(diary: Diary) -> Plan { Plan { ..custom.choose(diary), is_wild: true } }
 
+// Proofs in other modules may read these. The plans mean something once everyone has chosen.
+pub spec fn Round.all_diaries(self) -> [Diary] { @diaries.value }
+pub spec fn Round.all_plans(self) -> [Plan] { @plans.map(plan => plan else Plan { made: 0 }) }
+
 // The wild mats have chosen, and the people have yet to.
 pub spec fn Round.is_at_dawn(self, are_wild: [Bool]) -> Bool {
   are_wild.size == @plans.size and every seat, chosen in @plans {
@@ -134,6 +138,7 @@ pub fn Round.end_day(edit self, are_wild: [Bool]) -> Bool {
       and every seat, chosen in old @plans { @game.last_plan(seat) == chosen }
   }
 
+  claim if result { @game.is_day_after(old @game, (old self).all_plans()) }
   claim if result and @game.ending is none { @is_at_dawn(are_wild) }
   claim if result and @game.ending is not none {
     every plan in @plans { plan is none }
@@ -164,6 +169,7 @@ pub fn Round.end_day(edit self, are_wild: [Bool]) -> Bool {
     belches.push(random_between(least_belch, most_belch(@game.sea)))
   }
 
+  prove plans == @all_plans()
   @game.dusk(plans, belches)
   @plans = List.filled(plans.size, none)
   if @game.ending is none {
