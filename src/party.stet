@@ -63,6 +63,12 @@ pub type Party {
   }
   // A sea is always waiting for somebody, and never for a wild mat.
   claim if @round is some(playing) { is_waiting_for_people(playing, @guests) }
+  // Each morning begins with a plan for every wild mat, and none for any person.
+  claim every method {
+    if @round is some(now) and (old @round)?.game.days_played() != now.game.days_played() {
+      now.is_at_dawn(@are_wild())
+    }
+  }
   claim every method {
     if (old @round) is not none and @round is not none { has_same_seats(@guests, old @guests) }
   }
@@ -494,7 +500,10 @@ fn Party.choose(edit self, seat: Seat, plan: Plan) fails Refusal {
 
 fn Party.begin_night(edit self, take playing: Round) {
   proved require @round is none and playing.game.mats() == @guests.size
-  proved require if playing.game.ending is none { is_waiting_for_people(playing, @guests) }
+  proved require if playing.game.ending is none {
+    is_waiting_for_people(playing, @guests) and playing.is_at_dawn(@are_wild())
+  }
+
   claim if playing.game.ending is none {
     @has_players_of(old self)
   } else {
