@@ -3,7 +3,8 @@
 Two to five friends play mats of cyanobacteria, planning a surprise party for a planet. Each bay
 holds iron that swallows oxygen until it's used up. You see everyone's iron except your own, and you
 win if every bay bubbles over on the same day. Your only way to speak is to send a friend one, two
-or three bubbles, and those rust the very iron that you were hinting at.
+or three bubbles, and those rust the very iron that you were hinting at. Wild mats, which the
+server plays, let you play alone, and stand in for friends who go.
 
 ## Running it
 
@@ -16,10 +17,14 @@ machines, listen on an address that they can reach. One server holds many partie
 | Type | To |
 |-|-|
 | `join tidepool ann` | join the party "tidepool" as ann. Your friends name the same party |
+| `join tidepool ann KEY` | get your seat back, with the line that you were told on joining |
+| `invite moss`, `dismiss moss` | seat a wild mat between seas, or send it away |
+| `custom` | learn how wild mats play |
 | `start`, or `start 3` | begin the next sea, or the one with that number |
 | `make 4` | make 4 oxygen today |
 | `make 4 send bob 2` | do the same, and send 2 of those bubbles to bob |
 | `look` | see the bays again, or between games the list of seas |
+| `dismiss bob` | have a wild mat stand in for bob, if he hasn't chosen two minutes into a morning |
 | `stop` | call off the sea for everyone |
 | `help`, `quit` | read the rules, or leave |
 
@@ -42,35 +47,61 @@ A morning looks like this to ann:
       cy         10 ##########
     The current runs ann > bob > cy > ann.
 
+## Wild mats
+
+- Wild mats are marked `(wild)`. They choose as each morning begins, by one fixed custom in which
+  only hints carry meaning. If every person follows it too, you win. Don't type `custom` if you'd
+  rather find a way of your own.
+- If you quit, are disconnected or are dismissed at sea, a wild mat stands in until the rock. It
+  knows just what you were shown, and a plan that you had chosen stands.
+- **A stand-in reads all hints by the custom, whatever you and your friends had agreed.** If you were
+  using another code, it will misread you, and you may misread it.
+- Your key gives you your seat back, and shows you the sea so far. Anyone who has it can do the same,
+  and it isn't encrypted on its way.
+- A party ends when its last person goes, even at sea.
+
 ## What's proved
 
 - **Your own iron is hidden.** Your view has everyone's iron but yours. Two games that differ only
   in your iron, and get the same plans, give you the same view each day, until your bay fizzes in
   just one of them (src/secrecy.stet). Each bay's deal and each belch is a random draw of its own,
-  over its whole range. Nobody joins or changes seats during a sea.
-- **You're sent nothing else at sea.** All that a command queues for you is worked out from your own
-  view, your own plan, the names, and who has chosen. Whether it's refused, and in what words,
-  depends only on the command and the names (src/party_secrecy.stet). This stops at the command that
-  ends the sea, so its last dusk is only tested. So is the way from your queue to your connection.
-  Nothing is proved or tested about how long a reply takes.
+  over its whole range. Nobody new joins, and nobody changes seats, during a sea.
+- **At sea, only your key gives anyone your seat,** and it stays the same through the sea. Using it
+  changes no plan and no other seat. That a key is random and told only to you, and that your old
+  connection is closed and can do nothing more, are only tested.
+- **You're sent nothing else at sea.** All that a command, a departure or a return queues for you is
+  worked out from your own views, your own plan, the names, who is wild and who has chosen. Whether
+  `make` or `start` is refused, and in what words, depends only on the command, the names and who is
+  wild (src/party_secrecy.stet). This stops at whatever ends the sea, so its last dusk is only
+  tested. So are the words of other refusals, those to a connection that loses its seat, and the way
+  from your queue to your connection. Nothing is proved or tested about how long a reply takes.
 - **Plans are secret until dusk.** Until the last mat has chosen, a choice changes nothing but that
-  mat's plan. The others are told once that it has chosen, and are sent nothing when it looks, changes
-  its mind or is refused. A plan is accepted unless its hint is for its sender, or for someone who
-  isn't there. Dusk plays each mat's latest plan. Reading the typed line is only tested.
+  mat's plan. The others are told once that a person has chosen, and are sent nothing when they look,
+  change their mind or are refused. A plan is accepted unless its hint is for its sender, or for
+  someone who isn't there. Dusk plays each mat's latest plan. Reading the typed line is only tested.
+- **A wild mat goes only by what its seat was shown.** Its plan is worked out from that seat's view
+  of each morning so far, and nothing else. Whatever anyone does, the plan is legal, and makes 5 on
+  the last day.
+- **A sea waits for people, and never for a wild mat.** Each morning begins with a plan for every
+  wild mat, and none for any person. A stand-in keeps the plan that it finds, or else chooses at once.
+- **At sea, you can be dismissed exactly when** someone else asks, you have no plan, and the morning
+  is two minutes old. Noting when a morning began is only tested.
 - **Every bubble is accounted for.** Each day, and over a whole sea, all that's made rusts iron, is
   gulped or reaches the sky. Iron only goes by rusting, and only comes by a belch.
 - **The rock is written from a true record,** which has each day's plans, iron, rust and belches as
   they were played. Drawing and wording the rock and its account, and sending everyone the same one,
   are only tested.
-- **Every sea can be won in its days,** for two to five mats and every deal. src/convention.stet has
-  the way to do it, so don't read that if you'd rather find your own. Its mats are handed only their
-  own view and what they remember of it, but no claim says so. That they win without peeking, by the
-  screen's text alone, is only tested.
+- **Every sea can be won in its days, by the custom,** for two to five mats and every deal. It's
+  never lost if each person follows the custom, whichever seats are wild on each morning, and
+  whenever stand-ins take over (src/convention.stet). That the text of `custom` gives the same
+  rules, and that the screen shows enough to follow them, are only tested.
 - **You win exactly when every bay fizzes on the same day,** and otherwise play goes on until the
-  days run out, unless it's called off. No command ends a sea but `stop` and a day's last choice.
-  That the festival follows a win, and nothing else, is only tested.
+  days run out, unless it's called off. Nothing ends a sea but `stop`, a day's last choice, which may
+  be a stand-in's, and the last person leaving. That the festival follows a win, and nothing else, is
+  only tested.
 - **No line, command or departure makes a party panic.** A refused command changes nothing. When
-  someone leaves, the rest stay, and any two or more may start again. That whoever acts or leaves is
+  someone leaves, the rest stay as long as one of them is a person, except that stand-ins go when the
+  sea ends. Any person may start a party of two or more mats. That whoever acts or leaves is a person
   at the party is checked at run time. This doesn't cover running out of memory, or the connections
   themselves.
 
@@ -81,7 +112,10 @@ A morning looks like this to ann:
   That also covers the turning of the tide.
 - **The secrets, byte for byte.** The same seas are played twice, changing one mat's iron, its
   belches or its friends' plans, and that mat has to be sent the same text.
+- **The custom in words.** A plain player reads `custom` and the screen. It chooses as a wild mat
+  does in any game, and wins at real parties where people leave, are dismissed and come back.
 - **Connections.** src/main.tests runs the server with players who act at once, vanish, stop reading,
-  flood it or type nonsense, and with parties that share names. test/run.stet plays thirty full
-  parties at once on real sockets.
-- **The rest:** what each line means, the limits and timeouts, which sea comes next, and the toasts.
+  flood it, type nonsense or share a key, and with parties that share names. test/run.stet plays
+  thirty full parties at once on real sockets, and thirty in which a person comes back.
+- **The rest:** what each line means, the limits and timeouts, the `(wild)` marks, which sea comes
+  next, and the toasts.
