@@ -169,7 +169,7 @@ pub fn Round.end_day(edit self, are_wild: [Bool]) -> Bool {
     belches.push(random_between(least_belch, most_belch(@game.sea)))
   }
 
-  prove plans == @all_plans()
+  prove plans == @all_plans()  // This ties the claim of `dusk` to the one above.
   @game.dusk(plans, belches)
   @plans = List.filled(plans.size, none)
   if @game.ending is none {
