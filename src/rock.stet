@@ -7,6 +7,7 @@ import ./prose { bubbles, listed, marked, paragraph }
 
 const column_width = 13
 const margin = "        "
+const glue = "_"  // Stands for a space where a line mustn't break. No name has one.
 
 const key = """
     Each bay's iron, morning > night.  Rust: ### thick, === middling, --- thin
@@ -83,6 +84,7 @@ fn story(record: Record, at: Int, names: [Text]) -> Text {
   var deeds = List<Text>(), carried = 0
   for seat, band in layer.bands {
     var deed = "{marked(names[seat], band.plan.is_wild)} made {band.plan.made}"
+    if band.plan.is_wild { deed = deed.replace(" ", glue) }
     if band.plan.hint is some(hint) {
       deed += " and sent {names[hint.to]} {hint.bubbles}"
       carried += current.carried(hint)
@@ -93,7 +95,7 @@ fn story(record: Record, at: Int, names: [Text]) -> Text {
 
   var text = "{deeds.join("; ")}."
   if carried > 0 { text += " The current carried {bubbles(carried)} onward." }
-  paragraph("  Day {at + 1}: ", text + outburst(record, at, names))
+  paragraph("  Day {at + 1}: ", text + outburst(record, at, names)).replace(glue, " ")
 }
 
 fn outburst(record: Record, at: Int, names: [Text]) -> Text {

@@ -182,3 +182,12 @@ test "the account marks each plan that a wild mat chose" {
   expect played.retold(["ann", "bob"])
     .contains("  Day 1: ann made 1; bob made 2.\n  Day 2: ann made 3; bob (wild) made 4.\n")
 }
+
+test "a line never breaks inside the mark of a wild mat's plan" {
+  size = each(1..=10)
+  names = ["a", "b", "c", "d", "e"].map(letter => letter.repeat(size))
+  var played = Game.new(:shallows, [18; 5])
+  played.dusk([Plan { made: 4, is_wild: true }; 5], [3; 5])
+  played.call_off()
+  for name in names { expect played.retold(names).contains("{name} (wild) made 4") }
+}
