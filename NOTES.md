@@ -1,10 +1,10 @@
 # Notes
 
 ## Open questions
-- Does dusk wait for a person who comes back to a plan that their stand-in chose? Here it doesn't,
-  since that plan stands. They count as having chosen, so they can't be dismissed that day either.
-- Should a party at sea wait a while for its last person? Here it ends at once, as asked, so someone
-  who plays alone with wild mats loses the sea if their connection drops, key or no key.
+- Is it right that at sea the story leaves out two numbers when its reader fizzed? The ticket asks for
+  the rock's words, but "gulped 6 bubbles from bob, and belched 7 iron" would tell bob the iron that
+  he had, and the iron that he has. Rule 1 outranks that, so until the sea ends, bob alone reads
+  "The volcano gulped oxygen from bob, and belched fresh iron."
 
 ## Rules that must always hold
 1. I'm never shown my own iron while a sea is being played.
@@ -19,6 +19,8 @@
 9. If every person follows the custom, we win, whichever seats are wild, and whenever friends leave
    or return.
 10. During a sea, no other person can take my seat without my key.
+11. Asking for the story changes nothing, and nobody else is told that I asked.
+12. The story never says anything that the rock contradicts.
 
 ## Other rules
 - A name is 1 to 10 letters from a to z, and can't be "you". A party's name is 1 to 32 letters,
@@ -35,14 +37,19 @@
   changed their mind.
 - Codes by timing, or by how much a mat makes, are left to the friends' honour.
 - At dusk everyone sees every hint, and who fizzed. How much was made or gulped is told only in the
-  rock, though what a friend made can usually be worked out from their iron.
+  story and the rock.
+- `story` gets a heading, and the rock's paragraph for each day whose dusk has fallen, oldest first.
+  At sea it tells that sea, without how much was gulped from its reader's bay or belched into it.
+- Between seas, `story` tells anyone at the party all of its latest sea, however that ended, with the
+  names that it was played under. If there's been no sea, or that sea has had no dusk, the answer is
+  `There is no story yet.`
 - The rock goes to everyone who is still connected, and marks each plan that a wild mat chose. A
   player who has left gets none, and nobody does when the server shuts down.
 - The bays form a ring in the order of joining or being invited. With two mats, a current carries
   bubbles back to their sender.
 - Wild mats are invited and dismissed between seas, by anyone at the party, under the usual rules
-  for names and the limit of five. One person and one wild mat may start. A party ends when its last
-  person goes, even at sea.
+  for names and the limit of five. One person and one wild mat may start. A party ends as soon as its
+  last person goes, even at sea, so their key can't bring it back.
 - A wild mat chooses as each morning begins, unannounced. It follows the custom, in which only hints
   carry meaning. Whatever people do, its choice is legal, and it makes 5 on the last day. `custom`
   explains it in 24 lines of 80 columns, for the sea being played, or else the next one.
@@ -56,7 +63,8 @@
   gives that back at sea or between seas, closing any older connection. Any other word in its place
   is treated as no key at all.
 - A person who comes back at sea is shown every morning and dusk so far, each with the `(wild)` marks
-  that it had then, and then their seat's plan for today.
+  that it had then, and then their seat's plan for today. Dusk doesn't wait for one who comes back
+  to a stand-in's plan. They count as having chosen, so they can't be dismissed that day.
 - A morning has no time limit. A connection that's silent for 10 minutes before joining is closed,
   and so is one that falls 64 KB behind, or whose link is full and takes nothing for a minute.
 - `join`, `start`, `invite` and `dismiss` each take a twentieth of a second, so that a flood of them
