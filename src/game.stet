@@ -233,14 +233,6 @@ pub spec fn Record.is_for(self, mats: Int) -> Bool {
     and every layer in @layers { layer.bands.size == mats }
 }
 
-// A bay's iron once the day at `at` was over. If it had fizzed without the others, that's its
-// belch.
-pub fn Record.iron_after(self, at: Int, seat: Int) -> Size {
-  proved require @is_for(@iron_left.size) and 0 <= at < @layers.size and 0 <= seat < @iron_left.size
-
-  if @layers.get(at + 1) is some(next) { next.bands[seat].iron } else { @iron_left[seat] }
-}
-
 pub fn Game.record(self) -> Record? {
   claim (result is none) == (@ending is none)
   claim if result is some(record) { record.layers == @layers and @ending == record.ending }
@@ -251,10 +243,60 @@ pub fn Game.record(self) -> Record? {
   claim if result is some(record) {
     every at in 0..@layers.size {
       every seat in 0..@bays.size {
-        record.iron_after(at, seat) == iron_that_night(@layers, @bays, at, seat)
+        iron_after(record.layers, record.iron_left, at, seat)
+          == iron_that_night(@layers, @bays, at, seat)
       }
     }
   }
 
   Record { sea: @sea, ending: try @ending, layers: @layers, iron_left: @bays.map(bay => bay.iron) }
+}
+
+// What the volcano did to a bay that fizzed without the others.
+pub data Outburst { gulped: Size, belched: Size }
+
+// One mat's part in one day.
+pub data Deed { plan: Plan, fizzed: Bool, outburst: Outburst? }
+
+// The days whose dusk has fallen, oldest first. Each has a deed for each seat.
+pub data Story { sea: Sea, days: List<List<Deed>> }
+
+pub spec fn Story.is_for(self, mats: Int) -> Bool {
+  mats <= max_mats and @days.size <= @sea.days and every deeds in @days {
+    deeds.size == mats and every deed in deeds {
+      if deed.plan.hint is some(hint) { hint.to < mats }
+    }
+  }
+}
+
+pub fn Record.story(self) -> Story {
+  proved require @is_for(@iron_left.size)
+  claim result.is_for(@iron_left.size)
+
+  Story { sea: @sea, days: days_of(@layers, @iron_left) }
+}
+
+fn days_of(layers: [Layer], iron_left: [Size]) -> List<List<Deed>> {
+  proved require every layer in layers { layer.bands.size == iron_left.size }
+
+  List.filled_by(layers.size, at => List.filled_by(iron_left.size, seat => {
+    band = layers[at].bands[seat]
+
+    // A bay that fizzed had no iron left, so all that it had afterward was belched.
+    outburst = Outburst { gulped: band.escaped, belched: iron_after(layers, iron_left, at, seat) }
+    is_gulped = band.fizzed() and not layers[at].fizzed_together()
+    Deed {
+      plan: band.plan,
+      fizzed: band.fizzed(),
+      outburst: if is_gulped { outburst } else { none },
+    }
+  }))
+}
+
+// A bay's iron once the day at `at` was over.
+fn iron_after(layers: [Layer], iron_left: [Size], at: Int, seat: Int) -> Size {
+  proved require every layer in layers { layer.bands.size == iron_left.size }
+  proved require 0 <= at < layers.size and 0 <= seat < iron_left.size
+
+  if layers.get(at + 1) is some(next) { next.bands[seat].iron } else { iron_left[seat] }
 }

@@ -1,7 +1,7 @@
 // Retells a finished sea as layers of banded rock, with the oldest at the bottom.
 import unicode
 import ./day { Band, Layer }
-import ./game { Record }
+import ./game { Deed, Record, Story }
 import ./ledger
 import ./prose { bubbles, listed, marked, paragraph }
 
@@ -22,8 +22,7 @@ pub fn retell(record: Record, names: [Text]) -> Text {
 
   var text = "\nTwo billion years later, somebody splits a rock from {record.sea.title}.\n\n"
   text += cliff(record, names) + "\n" + key + "\nRead from the bottom up, it says:\n"
-  for at in 0..record.layers.size { text += story(record, at, names) }
-  text + "\n" + account(record)
+  text + paragraphs(record.story(), names) + "\n" + account(record)
 }
 
 fn cliff(record: Record, names: [Text]) -> Text {
@@ -76,41 +75,46 @@ fn hinted_to(layer: Layer, bay: Int) -> Int {
   })
 }
 
-fn story(record: Record, at: Int, names: [Text]) -> Text {
-  proved require record.is_for(names.size) and 0 <= at < record.layers.size
+fn paragraphs(story: Story, names: [Text]) -> Text {
+  proved require story.is_for(names.size)
 
-  layer = record.layers[at]
-  current = record.sea.current_on(at + 1)
-  var deeds = List<Text>(), carried = 0
-  for seat, band in layer.bands {
-    var deed = "{marked(names[seat], band.plan.is_wild)} made {band.plan.made}"
-    if band.plan.is_wild { deed = deed.replace(" ", glue) }
-    if band.plan.hint is some(hint) {
-      deed += " and sent {names[hint.to]} {hint.bubbles}"
+  var text = ""
+  for at in 0..story.days.size { text += day_paragraph(story, at, names) }
+  text
+}
+
+fn day_paragraph(story: Story, at: Int, names: [Text]) -> Text {
+  proved require story.is_for(names.size) and 0 <= at < story.days.size
+
+  deeds = story.days[at]
+  current = story.sea.current_on(at + 1)
+  var clauses = List<Text>(), carried = 0
+  for seat, Deed { plan, .. } in deeds {
+    var clause = "{marked(names[seat], plan.is_wild)} made {plan.made}"
+    if plan.is_wild { clause = clause.replace(" ", glue) }
+    if plan.hint is some(hint) {
+      clause += " and sent {names[hint.to]} {hint.bubbles}"
       carried += current.carried(hint)
     }
 
-    deeds.push(deed)
+    clauses.push(clause)
   }
 
-  var text = "{deeds.join("; ")}."
+  var text = "{clauses.join("; ")}."
   if carried > 0 { text += " The current carried {bubbles(carried)} onward." }
-  paragraph("  Day {at + 1}: ", text + outburst(record, at, names)).replace(glue, " ")
+  paragraph("  Day {at + 1}: ", text + fizzing(deeds, names)).replace(glue, " ")
 }
 
-fn outburst(record: Record, at: Int, names: [Text]) -> Text {
-  proved require record.is_for(names.size) and 0 <= at < record.layers.size
+fn fizzing(deeds: [Deed], names: [Text]) -> Text {
+  proved require deeds.size == names.size
 
-  layer = record.layers[at]
-  if layer.fizzed_together() { return " Then {listed(names)} fizzed into the sky." }
+  if deeds.all(deed => deed.fizzed) { return " Then {listed(names)} fizzed into the sky." }
 
   var text = ""
-  for seat, band in layer.bands {
-    if not band.fizzed() { continue }
-
-    // A bay that fizzed had no iron left, so all that it had afterward was belched.
-    belched = record.iron_after(at, seat)
-    text += " The volcano gulped {bubbles(band.escaped)} from {names[seat]}, and belched {belched} iron."
+  for seat, deed in deeds {
+    outburst = deed.outburst else continue
+    text += " The volcano gulped {bubbles(outburst.gulped)} from {names[seat]},"
+    text += " and belched {outburst.belched} iron."
   }
 
   text
