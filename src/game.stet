@@ -1,5 +1,5 @@
 // One sea, from the deal to its ending. The iron is private to this module, which gives it out in
-// two ways: a View, which leaves out the viewer's own, and the Record, once play is over.
+// two ways: a seat's View or Story, which leave out its own, and the Record, once play is over.
 import ./day { Hint, Layer, Plan, Seat, are_valid, inflow, max_mats, max_oxygen, min_mats }
 import ./sea { Sea }
 
@@ -255,7 +255,8 @@ pub fn Game.record(self) -> Record? {
 // What the volcano did to a bay that fizzed without the others.
 pub data Outburst { gulped: Size, belched: Size }
 
-// One mat's part in one day.
+// One mat's part in one day. It has no outburst if the bay didn't fizz, if every bay did, or if
+// that's kept from the reader.
 pub data Deed { plan: Plan, fizzed: Bool, outburst: Outburst? }
 
 // The days whose dusk has fallen, oldest first. Each has a deed for each seat.
@@ -276,7 +277,16 @@ pub fn Record.story(self) -> Story {
   Story { sea: @sea, days: days_of(@layers, @iron_left) }
 }
 
-fn days_of(layers: [Layer], iron_left: [Size]) -> List<List<Deed>> {
+// The story so far, as one mat may read it. An outburst in its own bay is left out, since the gulp
+// would tell it the iron that it had, and the belch is the iron that it has.
+pub fn Game.story(self, seat: Seat) -> Story {
+  require seat < @bays.size
+  claim result.is_for(@bays.size)
+
+  Story { sea: @sea, days: days_of(@layers, @bays.map(bay => bay.iron), reader: seat) }
+}
+
+fn days_of(layers: [Layer], iron_left: [Size], reader: Seat? = none) -> List<List<Deed>> {
   proved require every layer in layers { layer.bands.size == iron_left.size }
 
   List.filled_by(layers.size, at => List.filled_by(iron_left.size, seat => {
@@ -284,12 +294,8 @@ fn days_of(layers: [Layer], iron_left: [Size]) -> List<List<Deed>> {
 
     // A bay that fizzed had no iron left, so all that it had afterward was belched.
     outburst = Outburst { gulped: band.escaped, belched: iron_after(layers, iron_left, at, seat) }
-    is_gulped = band.fizzed() and not layers[at].fizzed_together()
-    Deed {
-      plan: band.plan,
-      fizzed: band.fizzed(),
-      outburst: if is_gulped { outburst } else { none },
-    }
+    is_told = band.fizzed() and not layers[at].fizzed_together() and reader != seat
+    Deed { plan: band.plan, fizzed: band.fizzed(), outburst: if is_told { outburst } else { none } }
   }))
 }
 

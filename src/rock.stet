@@ -1,7 +1,8 @@
-// Retells a finished sea as layers of banded rock, with the oldest at the bottom.
+// Retells a finished sea as layers of banded rock, with the oldest at the bottom. A sea's story is
+// the same paragraphs, without the drawing.
 import unicode
 import ./day { Band, Layer }
-import ./game { Deed, Record, Story }
+import ./game { Deed, Outburst, Record, Story }
 import ./ledger
 import ./prose { bubbles, listed, marked, paragraph }
 
@@ -14,6 +15,15 @@ const key = """
     ... pale chert   o a hint that was sent there   ^^^ volcanic ash
 
   """
+
+pub const no_story = "There is no story yet.\n"
+
+pub fn tell_story(story: Story, names: [Text]) -> Text {
+  proved require story.is_for(names.size)
+
+  if story.days.is_empty() { return no_story }
+  "The story of {story.sea.title}:\n" + paragraphs(story, names)
+}
 
 pub fn retell(record: Record, names: [Text]) -> Text {
   proved require record.is_for(names.size)
@@ -112,9 +122,13 @@ fn fizzing(deeds: [Deed], names: [Text]) -> Text {
 
   var text = ""
   for seat, deed in deeds {
-    outburst = deed.outburst else continue
-    text += " The volcano gulped {bubbles(outburst.gulped)} from {names[seat]},"
-    text += " and belched {outburst.belched} iron."
+    if not deed.fizzed { continue }
+
+    text += match deed.outburst {
+      some(Outburst { gulped, belched }) =>
+        " The volcano gulped {bubbles(gulped)} from {names[seat]}, and belched {belched} iron."
+      none => " The volcano gulped oxygen from {names[seat]}, and belched fresh iron."
+    }
   }
 
   text

@@ -191,3 +191,27 @@ test "a line never breaks inside the mark of a wild mat's plan" {
   played.call_off()
   for name in names { expect played.retold(names).contains("{name} (wild) made 4") }
 }
+
+test "there's no story before the first dusk" {
+  played = Game.new(:shallows, [10, 10])
+  expect tell_story(played.story(0), ["ann", "bob"]) == "There is no story yet.\n"
+}
+
+test "at sea, a mat reads the numbers for a friend's fizz, and never for its own" {
+  var played = Game.new(:shallows, [10, 10, 18])
+  for made in [5, 5, 2] {
+    played.dusk([Plan { made }, Plan { made }, Plan { made: 0 }], [7, 9, 3])
+  }
+
+  played.dusk([Plan { made: 0 }; 3], [3; 3])
+  expect tell_story(played.story(1), ["ann", "bob", "cy"]) == """
+    The story of The Warm Shallows:
+      Day 1: ann made 5; bob made 5; cy made 0.
+      Day 2: ann made 5; bob made 5; cy made 0.
+      Day 3: ann made 2; bob made 2; cy made 0. The volcano gulped 2 bubbles from
+             ann, and belched 7 iron. The volcano gulped oxygen from bob, and
+             belched fresh iron.
+      Day 4: ann made 0; bob made 0; cy made 0.
+
+    """
+}
