@@ -29,7 +29,7 @@ pub type Command =
   | act(Action)
 
 // What a player can do once they're at a party.
-pub type Action = look | custom | start(Sea?) | stop | make(Oxygen, Gift?)
+pub type Action = look | story | custom | start(Sea?) | stop | make(Oxygen, Gift?)
 
 // A hint as it's typed.
 pub data Gift { friend: Name, bubbles: Bubbles }
@@ -59,6 +59,7 @@ pub fn parse(line: [u8]) -> Command fails Misread {
     ["dismiss", name] => :dismiss(parse_name(name))
     ["dismiss", ..] => fail Misread { advice: "Name one mat, as in: dismiss moss" }
     ["look"] => :act(:look)
+    ["story"] => :act(:story)
     ["custom"] => :act(:custom)
     ["start"] => :act(:start(none))
     ["start", number] => :act(:start(parse_sea(number)))

@@ -18,6 +18,9 @@ expect parse(each("invite", "invite you", "invite a b", "dismiss", "dismiss 7"))
   ..,
 }
 
+expect parse(" Story ") == :act(:story)
+expect parse("story 2") fails Misread { .. }
+
 expect parse("start") == :act(:start(none))
 expect parse("start 2") == :act(:start(:lagoon))
 expect parse(each("start 0", "start 99", "start -1", "start x")) fails Misread { .. }

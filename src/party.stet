@@ -7,7 +7,7 @@ import ./custom
 import ./day { Hint, Oxygen, Plan, Seat, max_mats, min_mats }
 import ./diary { Diary }
 import ./festival
-import ./game { Record, View }
+import ./game { Record, Story, View }
 import ./rock
 import ./round { Round, wild_plan }
 import ./screen
@@ -46,6 +46,10 @@ type Guest { name: Name, player: Player, outbox: Outbox }
 
 fn Guest.is_wild(self) -> Bool { @player is not :person(_, _) }
 
+// A sea that has ended, and the names that it was played under.
+type PastSea { record: Record, names: List<Name> }
+  claim @record.is_for(@names.size)
+
 // A guest's place in the list is their seat. Nobody joins during a round, and one who leaves keeps
 // their key, so no seat ever goes to another person. If one did, they might have seen its iron.
 pub type Party {
@@ -53,6 +57,7 @@ pub type Party {
   guests: List<Guest> = [],
   round: Round? = none,
   next_sea: Sea = :shallows,
+  past_sea: Frozen<PastSea>? = none,  // The latest. It's shared, since each command copies a party.
 }
   claim @guests.size <= max_mats
   claim every seat, guest in @guests {
@@ -346,6 +351,12 @@ pub fn Party.act(edit self, name: Name, action: Action) fails Refusal {
       match action {
         :look =>
           is_told(old self, self, seat, if seat == actor { :own_look } else { :friend_looks })
+        :story => is_told(
+          old self,
+          self,
+          seat,
+          if seat == actor { story_cue(self, seat) } else { :friend_looks },
+        )
         :custom =>
           is_told(old self, self, seat, if seat == actor { :own_custom } else { :friend_looks })
         :start(_) => is_told(old self, self, seat, :start)
@@ -386,6 +397,7 @@ pub fn Party.act(edit self, name: Name, action: Action) fails Refusal {
   seat = @seat_of(name)
   match action {
     :look => @tell(seat, @look(seat))
+    :story => @tell(seat, @story(seat))
     :custom => @tell(seat, custom.explain(@round?.game.sea else @next_sea))
     :start(chosen) => @start(chosen else @next_sea)
     :stop => {
@@ -411,6 +423,15 @@ fn Party.look(self, seat: Seat) -> Text {
 
   playing = @round else return "{@roll_call()}\n{screen.chart(@next_sea)}"
   screen.morning(playing.game.view(seat), @names(), @are_wild()) + @progress(playing, seat)
+}
+
+fn Party.story(self, seat: Seat) -> Text {
+  proved require seat < @guests.size
+
+  if @round is some(playing) { return rock.tell_story(playing.game.story(seat), @names()) }
+
+  past = @past_sea else return rock.no_story
+  rock.tell_story(past.record.story(), past.names)
 }
 
 fn Party.progress(self, playing: Round, seat: Seat) -> Text {
@@ -595,6 +616,7 @@ fn Party.finish(edit self, record: Record) {
   })
 
   @tell_everyone(rock.retell(record, @names()))
+  @past_sea = Frozen.of(PastSea { record, names: @names() })
   @see_off_stand_ins()
   @tell_everyone("\nType start for sea {@next_sea.number()}, {@next_sea.title}.\n")
 }

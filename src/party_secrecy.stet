@@ -6,7 +6,14 @@ part of party
 data Sight { view: View, own_plan: Plan?, has_chosen: List<Bool> }
 
 // All that one mat may know of a command.
-type Cue = start | own_look | own_custom | friend_looks | own_choice(Plan) | choice_by(Seat)
+type Cue =
+  | start
+  | own_look
+  | own_story(Story)
+  | own_custom
+  | friend_looks
+  | own_choice(Plan)
+  | choice_by(Seat)
 
 fn sight(playing: Round, seat: Seat) -> Sight {
   proved require seat < playing.game.mats()
@@ -16,6 +23,11 @@ fn sight(playing: Round, seat: Seat) -> Sight {
     own_plan: playing.plan_of(seat),
     has_chosen: playing.who_has_chosen(),
   }
+}
+
+// A mat that asks at sea may know its own seat's story. `is_told` says nothing between seas.
+spec fn story_cue(party: Party, seat: Seat) -> Cue {
+  if party.round is some(playing) { :own_story(playing.game.story(seat)) } else { :friend_looks }
 }
 
 // If the sea goes on, the player's outbox is just what `Outbox.after` makes of it. That isn't given
@@ -46,6 +58,7 @@ fn Outbox.after(self, cue: Cue, was: Sight, now: Sight, names: [Text], are_wild:
       screen.morning(now.view, names, are_wild)
         + screen.progress(now.own_plan, now.has_chosen, names)
     )
+    :own_story(story) => @plus(rock.tell_story(story, names))
     :own_custom => @plus(custom.explain(now.view.sea))
     :friend_looks => self
     :own_choice(plan) => {
@@ -85,6 +98,7 @@ spec fn Cue.is_for(self, mats: Int) -> Bool {
   match self {
     :own_choice(plan) => if plan.hint is some(hint) { hint.to < mats }
     :choice_by(friend) => friend < mats
+    :own_story(story) => story.is_for(mats)
     else => true
   }
 }

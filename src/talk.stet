@@ -51,6 +51,7 @@ const help = """
     make 4               make 4 oxygen today (you may change it until dusk)
     make 4 send bob 2    the same, but 2 of those bubbles go to bob
     look                 see the bays again, or the seas that you could play
+    story                read each day so far of this sea, or of the latest one
     invite moss          between seas, seat a wild mat, which the server plays
     dismiss moss         between seas, send a wild mat away
     dismiss bob          have a wild mat stand in, if bob hasn't chosen after
