@@ -91,6 +91,7 @@ type Visit =
   | invite(Three, Three)
   | dismiss(Three, Three)
   | come_back(Three)
+  | ask_for_story(Three)
 
 test "no order of comings, goings and commands breaks a party" (visits: List<Visit>) {
   var party = party_of([])
@@ -109,6 +110,12 @@ test "no order of comings, goings and commands breaks a party" (visits: List<Vis
       }
       :come_back(who) => if party.is_key_to(names[who], key_for(names[who])) {
         come_back(edit party, names[who])
+      }
+      :ask_for_story(who) => if party.is_here(who) {
+        _ = party.take_outbox(names[who])
+        before = copy party
+        party.act(names[who], :story)
+        expect party.take_outbox(names[who]).text.contains("story") and party == before
       }
     }
 

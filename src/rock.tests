@@ -2,7 +2,7 @@ import random
 import ./day { Hint, Plan }
 import ./game { Game }
 import ./sea { Sea }
-import ./script { Script, Truth, any_script, unwrapped }
+import ./script { Mail, Script, Truth, any_script, unwrapped }
 
 fn Game.retold(self, names: [Text]) -> Text {
   retell(@record() else panic("the sea is over"), names)
@@ -82,7 +82,8 @@ fn counted(count: Int) -> Text {
   if count == 1 { "1 bubble" } else { "{count} bubbles" }
 }
 
-fn true_story(played: Script, truth: Truth) -> Text {
+// `reader` is the seat that asks at sea.
+fn true_story(played: Script, truth: Truth, reader: Int? = none) -> Text {
   names = played.names
   var text = "", carried = 0
   for seat, plan in truth.plans {
@@ -103,6 +104,11 @@ fn true_story(played: Script, truth: Truth) -> Text {
 
   for seat, escaped in truth.escaped {
     if escaped == 0 { continue }
+    if reader == seat {
+      text += " The volcano gulped oxygen from {names[seat]}, and belched fresh iron."
+      continue
+    }
+
     text += " The volcano gulped {counted(escaped)} from {names[seat]},"
     text += " and belched {truth.night[seat]} iron."
   }
@@ -214,4 +220,23 @@ test "at sea, a mat reads the numbers for a friend's fizz, and never for its own
       Day 4: ann made 0; bob made 0; cy made 0.
 
     """
+}
+
+test "each morning, each mat's story is the truth so far, less its own outbursts" (seed: u64) {
+  var rng = random.new(seed)
+  played = any_script(edit rng, Sea.all[rng.below(Sea.all.size)], 2 + rng.below(4))
+  truths = played.truths()
+  for today, mail in played.play() {
+    for seat, Mail { morning, .. } in mail {
+      expect morning.count("There is no story yet.\n") == if today == 0 { 1 } else { 0 }
+      expect morning.count("The story of") == if today == 0 { 0 } else { 1 }
+      if today == 0 { continue }
+
+      lines = after(morning, "The story of {played.sea.title}:\n").lines()
+      told = lines[..lines.find_where(line => not line.starts_with("  ")) else lines.size]
+      days = List.filled_by(today, at => "Day {at + 1}: {true_story(played, truths[at], seat)}")
+      expect unwrapped(told.join(" ")) == days.join(" ")
+      expect told.all(line => line.size < 80)
+    }
+  }
 }

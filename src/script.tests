@@ -42,7 +42,7 @@ pub RiggedLuck is Random {
 // Each way for a command to be refused at sea.
 pub type Blunder = hint_to_nobody | hint_to_self | start_again
 
-pub type Deed = look | blunder(Blunder) | choose(Plan)
+pub type Deed = look | story | blunder(Blunder) | choose(Plan)
 pub data Move { seat: Int, deed: Deed }
 
 // The last move is the one that brings dusk. A bay only gets its belch if it needs one.
@@ -122,7 +122,7 @@ pub fn any_script(edit rng: Rng, sea: Sea, mats: Int) -> Script {
 }
 
 // The mats come to these plans in any order, and some change their minds on the way. Each looks
-// before choosing and after, and at other times.
+// before choosing and after, and at other times, and asks for the story once.
 fn any_moves(edit rng: Rng, plans: [Plan]) -> List<Move> {
   var order = List.filled_by(plans.size, seat => seat), moves = List<Move>()
   rng.shuffle(edit order)
@@ -133,6 +133,7 @@ fn any_moves(edit rng: Rng, plans: [Plan]) -> List<Move> {
       moves.push(Move { seat, deed: :choose(any_plan(edit rng, seat, plans.size)) })
     }
 
+    moves.push(Move { seat, deed: :story })
     moves.push(Move { seat: rng.below(plans.size), deed: :look })
     moves.push(Move { seat: rng.below(plans.size), deed: :blunder(Blunder.all[rng.below(3)]) })
     moves.push(Move { seat, deed: :choose(plans[seat]) })
@@ -187,6 +188,7 @@ pub fn unwrapped(text: Str) -> Text { text.words().list().join(" ") }
 fn Script.action(self, move: Move) -> Action {
   match move.deed {
     :look => :look
+    :story => :story
     :blunder(:hint_to_nobody) => :make(1, Gift { friend: "nobody", bubbles: 1 })
     :blunder(:hint_to_self) => :make(1, Gift { friend: @names[move.seat], bubbles: 1 })
     :blunder(:start_again) => :start(none)

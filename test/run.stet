@@ -48,6 +48,14 @@ fn play(port: net.Port, party: Str) {
     if not ending.contains("SURPRISE!") or not ending.contains("Every bubble is accounted for") {
       panic("{party} had no festival, or no rock: {ending}")
     }
+
+    // The answer to `look` marks the end of the story.
+    client.add("story\nlook\n".bytes)
+    story = read_until(client, "Here: ").cut_text("The story of The Moon-Hauled Ocean:\n").1 else ""
+    told = story.cut_text("Here: ").0
+    if told.count("  Day ") != days or not ending.contains("it says:\n{told}\nEvery bubble") {
+      panic("{party} had a story that isn't its rock's: {told}")
+    }
   }
 }
 
