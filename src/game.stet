@@ -148,6 +148,11 @@ pub fn Game.dusk(edit self, plans: [Plan], belches: [Belch]) {
   claim @ending != :called_off
   claim @is_day_after(old self, plans)
 
+  // A story that was true stays true.
+  claim every story: Story {
+    if (old self).bears_out(story) { @bears_out(story) }
+  }
+
   layer = day.settle(@bays.map(bay => bay.iron), plans, @sea.current_on(@layers.size + 1))
   has_won = layer.fizzed_together()
   for seat, band in layer.bands {
@@ -270,9 +275,59 @@ pub spec fn Story.is_for(self, mats: Int) -> Bool {
   }
 }
 
+// All that the story says has happened in this game.
+pub spec fn Game.bears_out(self, story: Story) -> Bool {
+  story.sea == @sea and story.days.size <= @layers.size and every at, deeds in story.days {
+    deeds.size == @bays.size and every seat, deed in deeds {
+      band = @layers[at].bands[seat]
+      deed.plan == band.plan
+        and deed.fizzed == (band.escaped > 0)
+        and if deed.outburst is some(outburst) {
+          band.escaped > 0
+            and not all_fizzed(@layers[at])
+            and outburst.gulped == band.escaped
+            and outburst.belched == iron_that_night(@layers, @bays, at, seat)
+        }
+    }
+  }
+}
+
+// It's the same as `whole`, except that it may stop sooner, and leave out outbursts.
+pub spec fn Story.is_part_of(self, whole: Story) -> Bool {
+  @sea == whole.sea and @days.size <= whole.days.size and every at, deeds in @days {
+    deeds.size == whole.days[at].size and every seat, deed in deeds {
+      full = whole.days[at][seat]
+      deed.plan == full.plan
+        and deed.fizzed == full.fizzed
+        and (deed.outburst is none or deed.outburst == full.outburst)
+    }
+  }
+}
+
+// However the sea goes on and ends, the rock says all that an earlier story said.
+pub proof fn the_rock_agrees(ended: Game, record: Record, story: Story) {
+  require ended.bears_out(story), ended.record() == record
+  claim story.is_part_of(record.story())
+}
+
 pub fn Record.story(self) -> Story {
   proved require @is_for(@iron_left.size)
   claim result.is_for(@iron_left.size)
+
+  // It has every day of the record, and leaves nothing out.
+  claim result.sea == @sea and result.days.size == @layers.size
+  claim every at, deeds in result.days {
+    every seat, deed in deeds {
+      band = @layers[at].bands[seat]
+      deed.plan == band.plan and deed.fizzed == (band.escaped > 0) and match deed.outburst {
+        some(outburst) => deed.fizzed
+          and not all_fizzed(@layers[at])
+          and outburst.gulped == band.escaped
+          and outburst.belched == iron_after(@layers, @iron_left, at, seat)
+        none => not deed.fizzed or all_fizzed(@layers[at])
+      }
+    }
+  }
 
   Story { sea: @sea, days: days_of(@layers, @iron_left) }
 }
@@ -282,6 +337,14 @@ pub fn Record.story(self) -> Story {
 pub fn Game.story(self, seat: Seat) -> Story {
   require seat < @bays.size
   claim result.is_for(@bays.size)
+
+  // It has every day that was played, and every outburst but the reader's own.
+  claim @bears_out(result) and result.days.size == @layers.size
+  claim every at, deeds in result.days {
+    every other, deed in deeds {
+      (deed.outburst is not none) == (other != seat and deed.fizzed and not all_fizzed(@layers[at]))
+    }
+  }
 
   Story { sea: @sea, days: days_of(@layers, @bays.map(bay => bay.iron), reader: seat) }
 }

@@ -77,6 +77,11 @@ pub type Party {
   claim every method {
     if (old @round) is not none and @round is not none { has_same_seats(@guests, old @guests) }
   }
+  // Whoever comes or goes between seas, the story stays, for as long as the party does. These two
+  // helpers run as a sea ends, when its round has just been taken out.
+  claim every method except [begin_night, finish] {
+    if (old @round) is none and @guests.size > 0 { @past_sea == old @past_sea }
+  }
   // At sea, the only way for a connection to get a seat is with that seat's key.
   claim every method except [come_back] {
     if (old @round) is not none and @round is not none {
@@ -375,6 +380,11 @@ pub fn Party.act(edit self, name: Name, action: Action) fails Refusal {
     if fails Refusal(refusal) { expected == refusal } else { expected is none }
   }
 
+  // Anyone may ask for the story, and that changes nothing but their own outbox.
+  claim if action is :story {
+    succeeds and is_only_told(old self, self, actor, (old self).story(actor))
+  }
+
   // Until dusk, a command changes nothing in the round but its own player's plan.
   claim if succeeds and old @round is some(was) and @round is some(now) {
     match action {
@@ -607,6 +617,7 @@ fn Party.call_off(edit self, why: Str) {
 fn Party.finish(edit self, record: Record) {
   proved require @round is none and record.is_for(@guests.size)
   claim @round is none and @has_stayers_of(old self)
+  claim @past_sea is some(past) and past.record == record and past.names == (old self).names()
 
   @next_sea = if record.ending is :won { record.sea.next() else :shallows } else { record.sea }
   @tell_everyone(match record.ending {

@@ -237,3 +237,16 @@ pub proof fn a_refusal_reveals_nothing(one: Party, another: Party, seat: Seat, a
   require one.names() == another.names(), one.are_wild() == another.are_wild()
   claim one.refusal_at_sea(seat, action) == another.refusal_at_sea(seat, action)
 }
+
+// The mat at `seat` has been sent `text`, and the rest of the party is just as it was.
+spec fn is_only_told(before: Party, after: Party, seat: Seat, text: Str) -> Bool {
+  after.name == before.name
+    and after.round == before.round
+    and after.next_sea == before.next_sea
+    and after.past_sea == before.past_sea
+    and after.has_players_of(before)
+    and every other, guest in before.guests {
+      after.guests[other].outbox
+        == if other == seat { guest.outbox.plus(text) } else { guest.outbox }
+    }
+}
