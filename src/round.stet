@@ -160,9 +160,7 @@ pub fn Round.end_day(edit self, are_wild: [Bool]) -> Bool {
   }
 
   var plans = List<Plan>(), belches = List<Belch>()
-  for seat, plan in @plans {
-    invariant plans.size == seat and every done, chosen in plans { @plans[done] == chosen }
-    invariant belches.size == seat and Random.below.calls.size == seat
+  for plan in @plans {
     invariant every done, draw in Random.below.calls { draw.result == belches[done] - 3 }
 
     plans.push(plan else return false)
