@@ -24,6 +24,7 @@ machines, listen on an address that they can reach. One server holds many partie
 | `make 4` | make 4 oxygen today |
 | `make 4 send bob 2` | do the same, and send 2 of those bubbles to bob |
 | `look` | see the bays again, or between games the list of seas |
+| `story` | read each day so far of this sea, or between seas all of the latest one |
 | `dismiss bob` | have a wild mat stand in for bob, if he hasn't chosen two minutes into a morning |
 | `stop` | call off the sea for everyone |
 | `help`, `quit` | read the rules, or leave |
@@ -47,6 +48,14 @@ A morning looks like this to ann:
       cy         10 ##########
     The current runs ann > bob > cy > ann.
 
+`story` tells each day whose dusk has fallen, in the rock's words:
+
+    The story of The Warm Shallows:
+      Day 1: ann made 3 and sent bob 1; bob made 5 and sent ann 3.
+
+If you fizzed without the others, it leaves out how much the volcano gulped from you and belched,
+until the sea is over. Those numbers would tell you your iron.
+
 ## Wild mats
 
 - Wild mats are marked `(wild)`. They choose as each morning begins, by one fixed custom in which
@@ -63,18 +72,19 @@ A morning looks like this to ann:
 ## What's proved
 
 - **Your own iron is hidden.** Your view has everyone's iron but yours. Two games that differ only
-  in your iron, and get the same plans, give you the same view each day, until your bay fizzes in
-  just one of them (src/secrecy.stet). Each bay's deal and each belch is a random draw of its own,
-  over its whole range. Nobody new joins, and nobody changes seats, during a sea.
+  in your iron, and get the same plans, give you the same view and story each day, until your bay
+  fizzes in just one of them (src/secrecy.stet). Each bay's deal and each belch is a random draw of
+  its own, over its whole range. Nobody new joins, and nobody changes seats, during a sea.
 - **At sea, only your key gives anyone your seat,** and it stays the same through the sea. Using it
   changes no plan and no other seat. That a key is random and told only to you, and that your old
   connection is closed and can do nothing more, are only tested.
 - **You're sent nothing else at sea.** All that a command, a departure or a return queues for you is
-  worked out from your own views, your own plan, the names, who is wild and who has chosen. Whether
-  `make` or `start` is refused, and in what words, depends only on the command, the names and who is
-  wild (src/party_secrecy.stet). This stops at whatever ends the sea, so its last dusk is only
-  tested. So are the words of other refusals, those to a connection that loses its seat, and the way
-  from your queue to your connection. Nothing is proved or tested about how long a reply takes.
+  worked out from your own views, your own plan, the names, who is wild and who has chosen, and your
+  own story if you ask for it. Whether `make` or `start` is refused, and in what words, depends only
+  on the command, the names and who is wild (src/party_secrecy.stet). This stops at whatever ends the
+  sea, so its last dusk is only tested. So are the words of other refusals, those to a connection
+  that loses its seat, and the way from your queue to your connection. Nothing is proved or tested
+  about how long a reply takes.
 - **Plans are secret until dusk.** Until the last mat has chosen, a choice changes nothing but that
   mat's plan. The others are told once that a person has chosen, and are sent nothing when they look,
   change their mind or are refused. A plan is accepted unless its hint is for its sender, or for
@@ -91,6 +101,10 @@ A morning looks like this to ann:
 - **The rock is written from a true record,** which has each day's plans, iron, rust and belches as
   they were played. Drawing and wording the rock and its account, and sending everyone the same one,
   are only tested.
+- **The story's facts are the rock's.** At sea it has every past day's plans, fizzes, gulps and
+  belches, except your own gulps and belches. No later day makes any of that untrue, and the rock's
+  record has it all. Wording it, and that between seas it tells the latest sea, are only tested.
+- **Asking for the story changes nothing** at the party but your own queue, and is never refused.
 - **Every sea can be won in its days, by the custom,** for two to five mats and every deal. It's
   never lost if each person follows the custom, whichever seats are wild on each morning, and
   whenever stand-ins take over (src/convention.stet). That the text of `custom` gives the same
@@ -108,8 +122,8 @@ A morning looks like this to ann:
 ## What's only tested
 
 - **What players read.** Scripted seas, for two to five mats, are played at a real party. Every
-  seat's mornings, looks, dusks and rock are compared with a plain version that follows each bubble.
-  That also covers the turning of the tide.
+  seat's mornings, looks, stories, dusks and rock are compared with a plain version that follows each
+  bubble. That also covers the turning of the tide.
 - **The secrets, byte for byte.** The same seas are played twice, changing one mat's iron, its
   belches or its friends' plans, and that mat has to be sent the same text.
 - **The custom in words.** A plain player reads `custom` and the screen. It chooses as a wild mat
