@@ -62,7 +62,7 @@ until the sea is over. Those numbers would tell you your iron.
   only hints carry meaning. If every person follows it too, you win. Don't type `custom` if you'd
   rather find a way of your own.
 - If you quit, are disconnected or are dismissed at sea, a wild mat stands in until the rock. It
-  knows just what you were shown, and a plan that you had chosen stands.
+  knows only what you were shown, and a plan that you had chosen stands.
 - **A stand-in reads all hints by the custom, whatever you and your friends had agreed.** If you were
   using another code, it will misread you, and you may misread it.
 - Your key gives you your seat back, and shows you the sea so far. Anyone who has it can do the same,
