@@ -71,53 +71,61 @@ until the sea is over. Those numbers would tell you your iron.
 
 ## What's proved
 
-- **Your own iron is hidden.** Your view has everyone's iron but yours. Two games that differ only
-  in your iron, and get the same plans, give you the same view and story each day, until your bay
-  fizzes in just one of them (src/secrecy.stet). Each bay's deal and each belch is a random draw of
-  its own, over its whole range. Nobody new joins, and nobody changes seats, during a sea.
-- **At sea, only your key gives anyone your seat,** and it stays the same through the sea. Using it
-  changes no plan and no other seat. That a key is random and told only to you, and that your old
-  connection is closed and can do nothing more, are only tested.
-- **You're sent nothing else at sea.** All that a command, a departure or a return queues for you is
-  worked out from your own views, your own plan, the names, who is wild and who has chosen, and your
-  own story if you ask for it. Whether `make` or `start` is refused, and in what words, depends only
-  on the command, the names and who is wild (src/party_secrecy.stet). This stops at whatever ends the
-  sea, so its last dusk is only tested. So are the words of other refusals, those to a connection
-  that loses its seat, and the way from your queue to your connection. Nothing is proved or tested
-  about how long a reply takes.
+The proofs are about a party, its sea, and the text that it queues for each player. Three things are
+only tested, in every rule below:
+
+- **Connections:** reading your line as the right command, tying your connection to your seat and no
+  other, and delivering your text.
+- **Wording:** that the screen, the story and the rock say what their facts say.
+- **The moment that a sea ends:** that the choice which ends it is played as chosen, what you're sent
+  then, and that the rock and the later story are given that sea's record.
+
+With those left out, these rules are proved:
+
+- **Your own iron is hidden.** You see everyone's iron but yours. Two games that differ only in your
+  iron, and get the same plans, show you the same bays and story each day, until your bay fizzes in
+  just one of them (src/secrecy.stet). Each bay's deal and each belch is a separate random draw over
+  its whole range.
+- **At sea, you're sent only what you may know.** Your text is worked out from what your seat has
+  seen, your own plan and story, and news that everyone gets: the names, who is wild, who has chosen,
+  and who came or went. A refusal of `make` or `start` depends only on the command, the names and who
+  is wild (src/party_secrecy.stet). Other refusals, and what you're told on losing your seat, are only
+  tested. Nothing is proved or tested about how long a reply takes.
+- **At sea, the party hands over your seat only for your key.** Nobody new joins, nobody changes
+  seats, and your key stays the same. Using it changes no plan and no other seat. That a connection
+  can't use your seat without being handed it, that your old one is closed, and that your key is
+  random and told only to you, are only tested.
 - **Plans are secret until dusk.** Until the last mat has chosen, a choice changes nothing but that
-  mat's plan. The others are told once that a person has chosen, and are sent nothing when they look,
-  change their mind or are refused. A plan is accepted unless its hint is for its sender, or for
-  someone who isn't there. Dusk plays each mat's latest plan. Reading the typed line is only tested.
-- **A wild mat goes only by what its seat was shown.** Its plan is worked out from that seat's view
-  of each morning so far, and nothing else. Whatever anyone does, the plan is legal, and makes 5 on
-  the last day.
+  mat's plan. The others are told once that you've chosen, and nothing when you look, change your mind
+  or are refused. A plan with legal amounts is accepted, unless its hint is for yourself or for someone
+  who isn't there. Dusk plays each mat's latest plan.
+- **A wild mat goes only by what its seat was shown** on each morning so far. Whatever anyone does,
+  its plan is legal, and makes 5 on the last day.
 - **A sea waits for people, and never for a wild mat.** Each morning begins with a plan for every
   wild mat, and none for any person. A stand-in keeps the plan that it finds, or else chooses at once.
 - **At sea, you can be dismissed exactly when** someone else asks, you have no plan, and the morning
-  is two minutes old. Noting when a morning began is only tested.
+  is at least two minutes old. Timing the morning is only tested.
 - **Every bubble is accounted for.** Each day, and over a whole sea, all that's made rusts iron, is
   gulped or reaches the sky. Iron only goes by rusting, and only comes by a belch.
-- **The rock is written from a true record,** which has each day's plans, iron, rust and belches as
-  they were played. Drawing and wording the rock and its account, and sending everyone the same one,
-  are only tested.
-- **The story's facts are the rock's.** At sea it has every past day's plans, fizzes, gulps and
-  belches, except your own gulps and belches. No later day makes any of that untrue, and the rock's
-  record has it all. Wording it, and that between seas it tells the latest sea, are only tested.
-- **Asking for the story changes nothing** at the party but your own queue, and is never refused.
+- **A sea keeps a true record,** with each day's plans, iron, rust and belches as they were played.
+  That the rock is written from that record, and that everyone gets the same rock, are only tested.
+- **The story agrees with that record.** At sea it has every past day's plans, fizzes, gulps and
+  belches, except your own gulps and belches. No later day makes any of that untrue. That between seas
+  it tells the latest sea is only tested.
+- **Anyone at the party may ask for the story.** Asking changes nothing, and nobody else is told.
 - **Every sea can be won in its days, by the custom,** for two to five mats and every deal. It's
-  never lost if each person follows the custom, whichever seats are wild on each morning, and
-  whenever stand-ins take over (src/convention.stet). That the text of `custom` gives the same
-  rules, and that the screen shows enough to follow them, are only tested.
-- **You win exactly when every bay fizzes on the same day,** and otherwise play goes on until the
-  days run out, unless it's called off. Nothing ends a sea but `stop`, a day's last choice, which may
-  be a stand-in's, and the last person leaving. That the festival follows a win, and nothing else, is
-  only tested.
-- **No line, command or departure makes a party panic.** A refused command changes nothing. When
-  someone leaves, the rest stay as long as one of them is a person, except that stand-ins go when the
-  sea ends. Any person may start a party of two or more mats. That whoever acts or leaves is a person
-  at the party is checked at run time. This doesn't cover running out of memory, or the connections
-  themselves.
+  never lost if every plan is the custom's for the day on which it's played, whichever seats are wild
+  and whenever stand-ins take over (src/convention.stet). A line that arrives just after dusk is
+  played on the next day, and so can lose. That the text of `custom` gives the same rules, and that
+  the screen shows enough to follow them, are only tested.
+- **You win exactly when every bay fizzes on the same day.** Only three things end a sea: `stop`, the
+  last person leaving, and a dusk. The game's rules make a dusk the last only if you've won or the
+  days have run out. That the party ends the sea at that dusk, and throws a festival just for a win,
+  is only tested.
+- **No line, command or departure crashes a party,** short of running out of memory. A refused
+  command changes nothing. When someone leaves, the rest stay as long as one of them is a person,
+  though stand-ins go when the sea ends. Between seas, any person may start one if there are two or
+  more mats. That whoever acts or leaves is a person at the party is checked at run time.
 
 ## What's only tested
 
