@@ -1,8 +1,9 @@
 // Plays whole seas at a real party, with wild mats in any seats, and people who come and go.
 import random { Rng }
+import tasks
 import ./command { Name }
 import ./newcomer
-import ./party { Party }
+import ./party { Party, Refusal }
 import ./script { RiggedLuck, arrive, come_back, five_names, party_of, unwrapped }
 import ./sea { Sea }
 
@@ -169,4 +170,104 @@ test "a stand-in's choice depends on neither its own iron nor a friend's plan fo
     days,
     each("make 0", "make 5 send bob 3"),
   )
+}
+
+// These people have just started sea 1. The first two were dealt 16 and 12 iron.
+fn first_morning(names: [Name]) -> Outing {
+  var party = party_of(names)
+  with Random = RiggedLuck { numbers: [6, 2] } { party.act(names[0], :start(:shallows)) }
+  Outing { party, mats: [] }
+}
+
+fn Outing.reply_to(edit self, name: Name, line: Str) -> Text {
+  _ = @party.take_outbox(name)
+  @type_in(name, line)
+  @party.take_outbox(name).text
+}
+
+test "dusk waits for a person who comes back, so their line is played on the day they saw" {
+  var outing = first_morning(["ann", "bob"])
+  outing.type_in("ann", "make 3 send bob 1")
+  outing.type_in("bob", "make 5 send ann 3")
+  outing.party.leave("bob")
+  come_back(edit outing.party, "bob")
+  recap = outing.party.take_outbox("bob").text
+
+  expect outing.reply_to("ann", "make 5 send bob 3")
+    == "You will make 5 oxygen, and send 3 of it to bob. Waiting for bob.\n"
+  expect recap.contains("--- Day 2 of 5") and recap.ends_with("with a hint: make 4 send ann 2\n")
+  expect outing.reply_to("bob", "make 3 send ann 1").contains("Dusk falls on day 2.")
+
+  for (hers, his) in [(5, 4), (3, 0), (5, 5)] {
+    outing.type_in("ann", "make {hers}")
+    outing.type_in("bob", "make {his}")
+  }
+
+  ending = outing.party.take_outbox("ann").text
+  expect ending.contains("SURPRISE!") and not rock_in(ending).contains("(wild)")
+}
+
+test "a plan that a person chose still stands when they come back" {
+  var outing = first_morning(["ann", "bob"])
+  outing.type_in("bob", "make 4")
+  outing.party.leave("bob")
+  come_back(edit outing.party, "bob")
+  expect outing.party.take_outbox("bob").text.ends_with(
+    "You will make 4 oxygen. Waiting for ann.\nThat stands unless you change it before dusk.\n"
+  )
+
+  expect outing.reply_to("ann", "make 1").contains("Dusk falls on day 1.")
+  expect outing.reply_to("ann", "story").ends_with("Day 1: ann made 1; bob made 4.\n")
+}
+
+test "the first choice of a person who came back is announced once, and isn't marked wild" {
+  var outing = first_morning(["ann", "bob", "cy"])
+  outing.party.leave("bob")
+  friends: List<Name> = ["ann", "cy"]
+  for name in friends { outing.type_in(name, "make 1") }
+  come_back(edit outing.party, "bob")
+  for name in friends { _ = outing.party.take_outbox(name) }
+
+  for line in ["make 2", "make 3"] { outing.type_in("bob", line) }
+  for name in friends {
+    expect outing.party.take_outbox(name).text == "bob has chosen.\n"
+  }
+
+  for name in friends { outing.type_in(name, "make 1") }
+  story = outing.reply_to("ann", "story")
+  expect story.contains("Day 1: ann made 1; bob (wild) made ")
+  expect story.ends_with("Day 2: ann made 1; bob made 3; cy made 1.\n")
+}
+
+test "a person who came back can be dismissed once the morning is two minutes old" {
+  var outing = first_morning(["ann", "bob"])
+  dawn = Clock.monotonic()
+  outing.party.leave("bob")
+  _ = tasks.sleep(100s)
+  come_back(edit outing.party, "bob")
+  _ = outing.party.take_outbox("ann")
+  expect outing.party.dismiss("ann", "bob", dawn + 119s) fails Refusal {
+    reason: "It's too early. bob has 1 second left to choose.",
+  }
+
+  expect outing.party.dismiss("ann", "bob", dawn + 120s) is not none
+  expect outing.party.take_outbox("ann").text == """
+    ann has dismissed bob, so a wild mat stands in. Here: ann, bob (wild).
+
+    """
+
+  expect outing.reply_to("ann", "make 1").contains("Dusk falls on day 1.")
+  expect outing.reply_to("ann", "story")
+    .ends_with("Day 1: ann made 1; bob (wild) made 5 and sent ann 3.\n")
+}
+
+test "if a person who came back goes again, a stand-in chooses at once" {
+  var outing = first_morning(["ann", "bob"])
+  outing.party.leave("bob")
+  come_back(edit outing.party, "bob")
+  expect outing.reply_to("ann", "make 1") == "You will make 1 oxygen. Waiting for bob.\n"
+
+  outing.party.leave("bob")
+  expect outing.reply_to("ann", "story")
+    .ends_with("Day 1: ann made 1; bob (wild) made 5 and sent ann 3.\n")
 }
