@@ -68,6 +68,8 @@ pub type Party {
   }
   // A sea is always waiting for somebody, and never for a wild mat.
   claim if @round is some(playing) { is_waiting_for_people(playing, @guests) }
+  // A person's seat has no plan but one that they chose, so no dusk can fall until they have.
+  claim if @round is some(playing) { do_people_choose(playing, @guests) }
   // Each morning begins with a plan for every wild mat, and none for any person.
   claim every method {
     if @round is some(now) and (old @round)?.game.days_played() != now.game.days_played() {
@@ -97,6 +99,12 @@ spec fn is_waiting_for_people(playing: Round, guests: [Guest]) -> Bool {
     and every seat, guest in guests {
       if guest.is_wild() { playing.plan_of(seat) is not none }
     }
+}
+
+spec fn do_people_choose(playing: Round, guests: [Guest]) -> Bool {
+  playing.game.mats() == guests.size and every seat, guest in guests {
+    if playing.plan_of(seat) is some(plan) and plan.is_wild { guest.is_wild() }
+  }
 }
 
 // The same people and wild mats are in the same seats.

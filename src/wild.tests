@@ -7,8 +7,11 @@ import ./party { Party, Refusal }
 import ./script { RiggedLuck, arrive, come_back, five_names, party_of, unwrapped }
 import ./sea { Sea }
 
-// `seen` is all that a person has read on their latest connection.
-data Mat { name: Name, is_invited: Bool, is_here: Bool, seen: Text = "" }
+// `seen` is all that a person has read on their latest connection. `chose_on` is the day that they
+// were looking at when they last typed a plan.
+data Mat { name: Name, is_invited: Bool, is_here: Bool, seen: Text = "", chose_on: Int = 0 }
+
+fn Mat.today(self) -> Int { @seen.count("Dusk falls") + 1 }
 
 data Outing { party: Party, mats: List<Mat>, rules: Text = "" }
 
@@ -80,7 +83,10 @@ fn Outing.move_on(edit self, edit rng: Rng) {
       _ = @party.dismiss(host, mat.name, Clock.monotonic() + 2m) catch _ { return }
       @mats[seat].is_here = false
     }
-    else => if mat.is_here { @type_in(mat.name, newcomer.next_line(@rules, mat.seen)) }
+    else => if mat.is_here {
+      @type_in(mat.name, newcomer.next_line(@rules, mat.seen))
+      @mats[seat].chose_on = mat.today()
+    }
   }
 
   @read_news()
@@ -109,6 +115,24 @@ test "people who follow the custom win, whichever seats are wild and whoever com
   stayers = outing.mats.filter(mat => mat.is_here or mat.is_invited)
   roll = stayers.map(mat => if mat.is_invited { "{mat.name} (wild)" } else { Text(mat.name) })
   expect outing.party.take_outbox(people[0].name).text.starts_with("Here: {roll.join(", ")}.\n")
+}
+
+test "whoever comes and goes, no dusk falls on a person until they've chosen that day's plan" (
+  seed: u64,
+) {
+  var rng = random.new(seed)
+  sea = Sea.all[rng.below(Sea.all.size)]
+  deal = any_deal(edit rng, sea)
+  var outing = set_sail(edit rng, sea, deal)
+  while not outing.is_over() {
+    before = copy outing.mats
+    outing.move_on(edit rng)
+    for seat, mat in outing.mats {
+      if before[seat].is_here and mat.today() > before[seat].today() {
+        expect mat.chose_on == before[seat].today()
+      }
+    }
+  }
 }
 
 // The mornings and dusks in `text`, without the news of who came, went or chose.
