@@ -21,6 +21,7 @@
 10. During a sea, no other person can take my seat without my key.
 11. Asking for the story changes nothing, and nobody else is told that I asked.
 12. The story never says anything that the rock contradicts.
+13. While I'm connected, dusk never falls until I've chosen that day's plan myself.
 
 ## Other rules
 - A name is 1 to 10 letters from a to z, and can't be "you". A party's name is 1 to 32 letters,
@@ -63,8 +64,8 @@
   gives that back at sea or between seas, closing any older connection. Any other word in its place
   is treated as no key at all.
 - A person who comes back at sea is shown every morning and dusk so far, each with the `(wild)` marks
-  that it had then, and then their seat's plan for today. Dusk doesn't wait for one who comes back
-  to a stand-in's plan. They count as having chosen, so they can't be dismissed that day.
+  that it had then, and then any plan that they chose for today. A stand-in's plan is discarded unseen.
+  They then haven't chosen, so their first choice is announced, and they can be dismissed.
 - A morning has no time limit. A connection that's silent for 10 minutes before joining is closed,
   and so is one that falls 64 KB behind, or whose link is full and takes nothing for a minute.
 - `join`, `start`, `invite` and `dismiss` each take a twentieth of a second, so that a flood of them

@@ -33,6 +33,7 @@ machines, listen on an address that they can reach. One server holds many partie
 
 - Each morning you secretly make 0 to 5 oxygen, and may send 1 to 3 bubbles of it to one friend. The
   rest lands in your own bay. Once everyone has chosen, it all happens at once.
+- You may change your plan until dusk. A change of mind that arrives after dusk is the next day's plan.
 - One bubble rusts one iron. A bay fizzes when it gets more oxygen than it has iron left.
 - Fizz without the others, and the volcano gulps your oxygen and belches fresh iron into your bay.
 - Fizz together before the days run out, and there's a festival. Win or lose, everyone then sees the
@@ -67,6 +68,8 @@ until the sea is over. Those numbers would tell you your iron.
   using another code, it will misread you, and you may misread it.
 - Your key gives you your seat back, and shows you the sea so far. Anyone who has it can do the same,
   and it isn't encrypted on its way.
+- When you come back, a plan that you chose for today still stands. One that your stand-in chose is
+  discarded unseen, and dusk waits for you.
 - A party ends when its last person goes, even at sea.
 
 ## What's proved

@@ -66,11 +66,15 @@ pub fn wins(sea: Sea, deal: [Size], belch: Belch) -> Bool {
   played.ending == :won
 }
 
-// All that a party does to a round, short of calling it off. A person's return does nothing to it.
-pub type Event = person_chooses(Seat) | wild_mat_stands_in(Seat) | dusk_is_due([Bool; max_mats])
+// All that a party does to a round, short of calling it off.
+pub type Event =
+  | person_chooses(Seat)
+  | wild_mat_stands_in(Seat)
+  | person_comes_back(Seat)
+  | dusk_is_due([Bool; max_mats])
 
 // Deals a real round, in which any seats are wild on any morning, people follow the custom, and
-// stand-ins take over at any time. Returns false if it's lost.
+// they go and come back at any time. Returns false if it's lost.
 pub fn is_never_lost(sea: Sea, are_wild: [Bool], events: [Event]) -> Bool {
   proved require min_mats <= are_wild.size <= max_mats
   claim result
@@ -87,6 +91,7 @@ pub fn is_never_lost(sea: Sea, are_wild: [Bool], events: [Event]) -> Bool {
         playing.choose(seat, custom.choose(playing.diary_of(seat)))
       }
       :wild_mat_stands_in(seat) => if seat < mats { playing.stand_in(seat) }
+      :person_comes_back(seat) => if seat < mats { playing.hand_back(seat) }
       :dusk_is_due(are_wild_now) => {
         spec was = playing
         if playing.end_day(are_wild_now[..mats]) {

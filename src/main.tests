@@ -634,7 +634,7 @@ test "each person is privately told a key of ten random letters" with scenarios 
   })
 }
 
-test "a key brings a person back to the sea so far, and to their stand-in's plan" with scenarios {
+test "a key brings a person back to the sea so far, without their stand-in's plan" with scenarios {
   with_server(() => {
     (anns_line, bobs_line) = (join_for_key("pool", "ann"), join_for_key("pool", "bob"))
     _ = send("ann", "start")
@@ -654,11 +654,11 @@ test "a key brings a person back to the sea so far, and to their stand-in's plan
     expect headings.map(line => line.words().first_where(word => word[0].is_digit()) else "")
       == ["1", "1.", "2", "2.", "3", "3.", "4"]
     expect recap.count("\n  bob        ?? (") == 2 and recap.count("\n  bob (wild) ?? (") == 2
-    expect recap.ends_with(
-      "You will make 3 oxygen. Waiting for ann.\nThat stands unless you change it before dusk.\n"
-    )
+    expect recap.ends_with("with a hint: make 4 send ann 2\n")
+    expect not (recap + send("bob", "look")).contains("You will make")
 
     expect send("bob", "make 1") == "You will make 1 oxygen. Waiting for ann.\n"
+    expect receive("ann") == "bob has chosen.\n"
     expect send("ann", "make 0").starts_with("You will make 0 oxygen.\n\nDusk falls on day 4.")
     expect send("ann", "make 0") == "You will make 0 oxygen. Waiting for bob.\n"
 
@@ -811,8 +811,9 @@ test "a friend who hasn't chosen in two minutes can be dismissed, and can come b
 
     expect receive("bob").starts_with("THE FIRST BREATH PARTY\n")
     expect send("bob", line).starts_with("bob is back. Here: ann, bob.\n")
-    wait(3m)
-    expect send("ann", "dismiss bob").ends_with("bob has already chosen.\n")
+    expect send("ann", "dismiss bob").contains("It's too early. bob has ")
+    wait(2m)
+    expect send("ann", "dismiss bob").starts_with("ann has dismissed bob, so a wild mat stands in.")
   })
 }
 

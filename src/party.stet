@@ -176,8 +176,13 @@ pub fn Party.come_back(edit self, name: Name, key: Str, link: Link) -> Parting? 
   proved require @is_key_to(name, key)
   claim never panics
 
-  // The sea and every plan are as they were, and no other seat changes hands.
-  claim @round == old @round and @names() == (old self).names()
+  // The sea and the plans are as they were, but for their stand-in's. No other seat changes hands.
+  claim match old @round {
+    some(was) => @round is some(now) and now.is_handed_back(was, @seat_of(name))
+    none => @round is none
+  }
+
+  claim @names() == (old self).names()
   claim every seat, guest in old @guests {
     if guest.name == name {
       @guests[seat].player == :person(key, link) and result?.link == guest.player.link()
@@ -191,7 +196,18 @@ pub fn Party.come_back(edit self, name: Name, key: Str, link: Link) -> Parting? 
   seat = @find(name) else panic("a key is to a seat")
   parting =
     @guests[seat].parting("Your key was used on another connection, so this one is closed.\n")
+  if edit @round is some(playing) { playing.hand_back(seat) }
   @guests[seat] = Guest { name, player: :person(key, link), outbox: Outbox {} }
+  @welcome_back(seat, name)
+  parting
+}
+
+fn Party.welcome_back(edit self, seat: Seat, name: Name) {
+  proved require seat < @guests.size and @guests[seat].name == name
+  proved require @guests[seat].outbox == Outbox {}
+  claim @round == old @round and @has_players_of(old self)
+  claim every other in 0..@guests.size { is_told_of_return(old self, self, other, name) }
+
   @tell_everyone("{name} is back. {@roll_call()}\n")
   if @round is some(playing) {
     @tell(
@@ -201,8 +217,6 @@ pub fn Party.come_back(edit self, name: Name, key: Str, link: Link) -> Parting? 
   } else {
     @tell(seat, how_to_start)
   }
-
-  parting
 }
 
 fn catch_up(diary: Diary, own_plan: Plan?, has_chosen: [Bool], names: [Text]) -> Text {

@@ -181,7 +181,7 @@ fn Outbox.after_stand_in(
 // At sea, a person who comes back is sent only their own seat's diary and plan. The rest are sent
 // just the news.
 spec fn is_told_of_return(before: Party, after: Party, seat: Seat, name: Str) -> Bool {
-  playing = before.round else return true
+  playing = after.round else return true
   if before.guests[seat].name == name {
     if outbox_on_return(
       name,

@@ -126,6 +126,25 @@ pub fn Round.stand_in(edit self, seat: Seat) {
   if @plans[seat] is none { @plans[seat] = wild_plan(@diaries[seat]) }
 }
 
+// A person has the seat again. A plan that they chose stands, and a stand-in's is discarded.
+pub fn Round.hand_back(edit self, seat: Seat) {
+  proved require seat < @game.mats()
+  claim @is_handed_back(old self, seat)
+
+  if @plans[seat] is some(plan) and plan.is_wild { @plans[seat] = none }
+}
+
+// Nothing has changed, except that a plan which a wild mat chose for this seat has gone.
+pub spec fn Round.is_handed_back(self, was: Round, seat: Int) -> Bool {
+  @game == was.game
+    and @dawn == was.dawn
+    and @diaries == was.diaries
+    and @plans.size == was.plans.size
+    and every other, chosen in was.plans {
+      @plans[other] == if other == seat and chosen?.is_wild == true { none } else { chosen }
+    }
+}
+
 // Returns false, and does nothing, if someone has yet to choose.
 pub fn Round.end_day(edit self, are_wild: [Bool]) -> Bool {
   proved require @game.ending is none and are_wild.size == @game.mats()

@@ -77,13 +77,15 @@ fn come_back(port: net.Port, party: Str) {
   _ = read_until(host, "--- Day {days} of")
 
   second = net.connect("127.0.0.1", port)
-  second.add("{key_line}\n".bytes)
-  recap = read_until(second, "That stands")
+  second.add("{key_line}\nstory\n".bytes)  // The story marks the end of the recap.
+  recap = read_until(second, "The story of")
   if recap.count("?? (") != days or recap.count("Dusk falls") != days - 1 {
     panic("{party} had the wrong recap: {recap}")
   }
 
   host.add("make 5\n".bytes)
+  _ = read_until(host, "Waiting for {names[1]}.")
+  second.add("make 5\n".bytes)
   if read_rock(host) != read_rock(second) { panic("{party} had two rocks") }
 }
 
