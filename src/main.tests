@@ -969,3 +969,40 @@ test "a party's story is its own, and is forgotten with it" with scenarios {
     expect send("bob", "story") == no_story
   })
 }
+
+const not_a_name = "That's a key, not a name. Type: join PARTY NAME KEY\n"
+
+fn key_in(line: Str) -> Text { line.words().last() else panic("no key in: {line}") }
+
+test "a key that's typed as a name is refused, and nobody else is told" with scenarios {
+  with_server(() => {
+    gather("tidepool", ["ann"])
+    key = key_in(join_for_key("tidepool", "bob"))
+    slips = ["join tidepool {key}", "join tidepool {key.upper_ascii()}", "join tidepool {key} bob"]
+    for connection in ["ann", "second"] { _ = receive(connection) }
+    for slip in slips { expect send("second", slip) == not_a_name }
+    expect send("bob", "invite {key}") == not_a_name
+    expect receive("ann") == ""
+
+    _ = send("ann", "start")
+    close("bob")
+    wait(1s)
+    _ = receive("ann")
+    for slip in slips { expect send("second", slip) == not_a_name }
+    expect receive("ann") == ""
+    expect send("second", "join tidepool bob {key}").starts_with("bob is back. Here: ann, bob.\n")
+  })
+}
+
+test "that refusal comes before any other, for any seat's key" with scenarios {
+  with_server(() => {
+    keys = five_names.map(name => key_in(join_for_key("pool", name)))
+    _ = send("ann", each("look", "start"))
+    _ = receive("second")
+    for key in keys {
+      expect send("ann", "invite {key}") == not_a_name
+      expect send("ann", "join pool {key}") == not_a_name
+      expect send("second", "join pool {key}") == not_a_name
+    }
+  })
+}
