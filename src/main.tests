@@ -1006,3 +1006,29 @@ test "that refusal comes before any other, for any seat's key" with scenarios {
     }
   })
 }
+
+// Each command that takes words, with every run of up to three of these that has the key in it.
+fn lines_with(key: Str) -> List<Text> {
+  words: List<Text> = ["pool", "bob", key]
+  var runs = copy words
+  for _ in 2..=3 {
+    runs = words + runs.flat_map(run => words.map(word => "{run} {word}"))
+  }
+
+  runs.retain(run => run.contains(key))
+  ["join", "invite", "dismiss", "start", "make"].flat_map(verb => runs.map(run => "{verb} {run}"))
+    + ["{key}", "make 3 send {key} 1"]
+}
+
+test "wherever a key is put in a line, on any connection, no friend is shown it" with scenarios {
+  with_server(() => {
+    gather("pool", ["ann"])
+    key = key_in(join_for_key("pool", "bob"))
+    _ = send("ann", each("look", "start"))
+    is_from_seat = each(true, false)
+    for number, line in lines_with(key) {
+      _ = send(if is_from_seat { "bob" } else { "bob {number}" }, line)
+      expect not send("ann", "look").contains(key)
+    }
+  })
+}

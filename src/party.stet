@@ -84,6 +84,10 @@ pub type Party {
   claim every method except [begin_night, finish] {
     if (old @round) is none and @guests.size > 0 { @past_sea == old @past_sea }
   }
+  // Everyone is shown every name, so no mat is ever given one that's the key of a seat here.
+  claim every method {
+    every guest in @guests { (old self).has(guest.name) or not (old self).has_key(guest.name) }
+  }
   // At sea, the only way for a connection to get a seat is with that seat's key.
   claim every method except [come_back] {
     if (old @round) is not none and @round is not none {
@@ -136,6 +140,10 @@ pub data Refusal { reason: Text }
 
 spec fn Party.has(self, name: Str) -> Bool {
   any guest in @guests { guest.name == name }
+}
+
+spec fn Party.has_key(self, word: Str) -> Bool {
+  any guest in @guests { guest.player.key() == word }
 }
 
 pub fn Party.new(name: PartyName) -> Party { Party { name } }
