@@ -22,6 +22,7 @@
 11. Asking for the story changes nothing, and nobody else is told that I asked.
 12. The story never says anything that the rock contradicts.
 13. While I'm connected, dusk never falls until I've chosen that day's plan myself.
+14. No slip in a line that I type shows my key to anyone else at my party.
 
 ## Other rules
 - A name is 1 to 10 letters from a to z, and can't be "you". A party's name is 1 to 32 letters,
@@ -63,7 +64,9 @@
 - Each person is told a key of ten random letters on joining. It lasts as long as their seat, and
   gives that back at sea or between seas, closing any older connection. Any other word in its place
   is treated as no key at all.
-- A person who comes back at sea is shown every morning and dusk so far, each with the `(wild)` marks
+- A `join` or `invite` whose name is the key of any seat at that party gets just `That's a key, not a
+  name. Type: join PARTY NAME KEY`, in place of any other refusal.
+ is shown every morning and dusk so far, each with the `(wild)` marks
   that it had then, and then any plan that they chose for today. A stand-in's plan is discarded unseen.
   They then haven't chosen, so their first choice is announced, and they can be dismissed.
 - A morning has no time limit. A connection that's silent for 10 minutes before joining is closed,

@@ -46,6 +46,10 @@ type Guest { name: Name, player: Player, outbox: Outbox }
 
 fn Guest.is_wild(self) -> Bool { @player is not :person(_, _) }
 
+fn Guest.has_key(self, word: Str) -> Bool {
+  @player.key() is some(own) and sha256.constant_time_eq(own, word)
+}
+
 // A sea that has ended, and the names that it was played under.
 type PastSea { record: Record, names: List<Name> }
   claim @record.is_for(@names.size)
@@ -86,7 +90,9 @@ pub type Party {
   }
   // Everyone is shown every name, so no mat is ever given one that's the key of a seat here.
   claim every method {
-    every guest in @guests { (old self).has(guest.name) or not (old self).has_key(guest.name) }
+    every guest in @guests {
+      (old self).has(guest.name) or not (old self).has_key(guest.name)
+    }
   }
   // At sea, the only way for a connection to get a seat is with that seat's key.
   claim every method except [come_back] {
@@ -146,21 +152,36 @@ spec fn Party.has_key(self, word: Str) -> Bool {
   any guest in @guests { guest.player.key() == word }
 }
 
+spec fn Party.has_room_for(self, name: Str) -> Bool {
+  @round is none and @guests.size < 5 and not @has(name) and not @has_key(name)
+}
+
 pub fn Party.new(name: PartyName) -> Party { Party { name } }
 
 pub fn Party.is_empty(self) -> Bool { @guests.is_empty() }
 
 pub fn Party.join(edit self, name: Name, key: Str, link: Link) fails Refusal {
   claim never panics
-  claim fails == ((old @round) is not none or (old @guests).size == 5 or (old self).has(name))
+  claim fails == not (old self).has_room_for(name)
+  claim if fails Refusal(refusal) and (old self).has_key(name) { refusal.reason == not_a_name }
   claim if fails { self == old self } else { @has(name) }
 
+  @check_name(name)
   if @round is not none {
     fail Refusal { reason: "That party is out at sea. Try again when they've finished it." }
   }
 
   @admit(Guest { name, player: :person(key, link), outbox: Outbox {} })
   @tell(@seat_of(name), @way_back(name, key) + how_to_start)
+}
+
+const not_a_name = "That's a key, not a name. Type: join PARTY NAME KEY"
+
+// A key would pass for a name, and everyone would be shown it.
+pub fn Party.check_name(self, name: Name) fails Refusal {
+  claim fails == @has_key(name)
+
+  if @guests.any(guest => guest.has_key(name)) { fail Refusal { reason: not_a_name } }
 }
 
 const how_to_start = "When everyone is here, type start. Type look to see the seas.\n"
@@ -174,7 +195,7 @@ pub fn Party.is_key_to(self, name: Name, key: Str) -> Bool {
   claim result == any guest in @guests { guest.name == name and guest.player.key() == key }
 
   seat = @find(name) else return false
-  @guests[seat].player.key() is some(own) and sha256.constant_time_eq(own, key)
+  @guests[seat].has_key(key)
 }
 
 pub fn Party.link_of(self, name: Name) -> Link? { @guests[try @find(name)].player.link() }
@@ -241,10 +262,12 @@ fn Guest.parting(self, why: Str) -> Parting? {
 
 pub fn Party.invite(edit self, host: Name, name: Name) fails Refusal {
   claim never panics except [Party.seat_of]
-  claim fails == ((old @round) is not none or (old @guests).size == 5 or (old self).has(name))
+  claim fails == not (old self).has_room_for(name)
+  claim if fails Refusal(refusal) and (old self).has_key(name) { refusal.reason == not_a_name }
   claim if fails { self == old self } else { @names() == (old self).names() + [name] }
   claim if succeeds { @are_wild() == (old self).are_wild() + [true] }
 
+  @check_name(name)
   if @round is not none {
     fail Refusal { reason: "Wild mats can only be invited between seas." }
   }
@@ -254,7 +277,7 @@ pub fn Party.invite(edit self, host: Name, name: Name) fails Refusal {
 }
 
 fn Party.admit(edit self, take guest: Guest) fails Refusal {
-  proved require @round is none
+  proved require @round is none and not @has_key(guest.name)
 
   if @guests.size >= max_mats {
     fail Refusal { reason: "That party already has {max_mats} mats." }

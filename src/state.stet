@@ -60,6 +60,13 @@ pub fn join(party_name: PartyName, name: Name, typed_key: Text?, pace: Duration)
   Membership { party_name, name, link: try link }
 }
 
+// Checks a `join` that can't go on, since its connection already has a seat.
+pub fn check_name(party_name: PartyName, name: Name) fails Refusal {
+  shared_state.read(Shared, state => {
+    if state.parties.get(party_name) is some(party) { party.check_name(name) }
+  })
+}
+
 fn new_key() -> Text {
   var key = ""
   for _ in 0..key_size { key.push(u8('a' + clock.random_id(26))) }

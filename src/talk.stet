@@ -147,7 +147,10 @@ fn attend(edit connection: listener.Connection, membership: Membership) {
         :blank => {}
         :help => connection.send(help)
         :quit => return connection.send(farewell)
-        :join(_, _, _) => connection.send("You are already at a party.\n")
+        :join(party_name, name, _) => {
+          state.check_name(party_name, name)
+          connection.send("You are already at a party.\n")
+        }
         :invite(name) => membership.invite(name)
         :dismiss(name) => membership.dismiss(name)
         :act(action) => membership.act(action)
