@@ -1032,3 +1032,44 @@ test "wherever a key is put in a line, on any connection, no friend is shown it"
     }
   })
 }
+
+const wrong_key = "That key doesn't fit. It may be mistyped, or its seat may have gone.\n"
+const out_at_sea = "That party is out at sea. Try again when they've finished it.\n"
+
+// Drops the named connection, opens it again, and reads the welcome.
+fn reconnect(connection: Str) {
+  close(connection)
+  wait(1s)
+  _ = receive(connection)
+}
+
+test "a person whose key died between seas is told so, then and at sea" with scenarios {
+  with_server(() => {
+    gather("pool", ["ann"])
+    old_line = join_for_key("pool", "bob")
+    _ = receive("ann")
+    reconnect("bob")
+    greeting = send("bob", old_line)
+    new_line = key_line_in(greeting)
+    expect greeting.starts_with("{wrong_key}bob drifts in. Here: ann, bob.\nTo get your seat back")
+    expect new_line != old_line
+    expect receive("ann") == "bob drifts away. Here: ann.\nbob drifts in. Here: ann, bob.\n"
+
+    _ = send("ann", "start")
+    reconnect("bob")
+    expect send("bob", old_line) == wrong_key + out_at_sea
+    expect send("bob", "join pool bob") == out_at_sea
+    expect send("bob", new_line).starts_with("bob is back. Here: ann, bob.\n")
+  })
+}
+
+test "a person who dropped from a sea with only a wild mat is told of their key" with scenarios {
+  with_server(() => {
+    old_line = join_for_key("pool", "ann")
+    for line in ["invite moss", "start"] { _ = send("ann", line) }
+    reconnect("ann")
+    greeting = send("ann", old_line)
+    expect greeting.starts_with("{wrong_key}ann drifts in. Here: ann.\n")
+    expect key_line_in(greeting) != old_line
+  })
+}
