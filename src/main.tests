@@ -1073,3 +1073,26 @@ test "a person who dropped from a sea with only a wild mat is told of their key"
     expect key_line_in(greeting) != old_line
   })
 }
+
+test "a join is told that its key doesn't fit exactly when it doesn't, and nobody else is"
+    with scenarios {
+  with_server(() => {
+    dead_key = key_in(join_for_key("pool", "cy"))
+    anns_key = key_in(join_for_key("pool", "ann"))
+    bobs_key = key_in(join_for_key("pool", "bob"))
+    _ = send("cy", "quit")
+    _ = send("ann", "invite moss")
+    for line in each("look", "start", "invite fern\ninvite reed").lines() { _ = send("ann", line) }
+    _ = send("typist", each("", "join cove zed"))
+
+    party = each("pool", "reef")
+    name = each("bob", "moss", "cy")
+    key = [bobs_key, anns_key, dead_key, "{bobs_key}a", ""][each(0..5)]
+    is_wrong = key != "" and not (party == "pool" and name == "bob" and key == bobs_key)
+    reply = send("typist", "join {party} {name} {key}")
+    expect reply.starts_with(wrong_key) == is_wrong
+
+    rest = reply.trim_prefix(wrong_key)
+    expect rest != "" and not (rest + receive("ann") + receive("bob")).contains("doesn't fit")
+  })
+}
