@@ -23,6 +23,7 @@
 12. The story never says anything that the rock contradicts.
 13. While I'm connected, dusk never falls until I've chosen that day's plan myself.
 14. No slip in a line that I type shows my key to anyone else at my party.
+15. When my key doesn't fit, I'm told so.
 
 ## Other rules
 - A name is 1 to 10 letters from a to z, and can't be "you". A party's name is 1 to 32 letters,
@@ -63,7 +64,8 @@
   Coming back doesn't restart the two minutes.
 - Each person is told a key of ten random letters on joining. It lasts as long as their seat, and
   gives that back at sea or between seas, closing any older connection. Any other word in its place
-  is treated as no key at all.
+  gets `That key doesn't fit. It may be mistyped, or its seat may have gone.`, whatever the reason.
+  The `join` then goes on as if it had no key, to a new seat or a refusal.
 - A `join` or `invite` whose name is the key of any seat at that party gets just `That's a key, not a
   name. Type: join PARTY NAME KEY`, in place of any other refusal.
  is shown every morning and dusk so far, each with the `(wild)` marks

@@ -644,8 +644,9 @@ test "a key brings a person back to the sea so far, without their stand-in's pla
     for _ in 2..=3 { _ = send("ann", "make 0") }
 
     _ = receive("bob")
-    for line in ["join pool bob", anns_line.replace(" ann ", " bob "), bobs_line + "a"] {
-      expect send("bob", line) == "That party is out at sea. Try again when they've finished it.\n"
+    expect send("bob", "join pool bob") == out_at_sea
+    for line in [anns_line.replace(" ann ", " bob "), bobs_line + "a"] {
+      expect send("bob", line) == wrong_key + out_at_sea
     }
 
     recap = send("bob", bobs_line)
@@ -694,7 +695,8 @@ test "a key takes the seat from an old connection, at sea or in a full party" wi
   })
 }
 
-test "between seas, a wrong key is no key, and no key fits an invited mat" with scenarios {
+test "between seas, a wrong key joins as a newcomer, and no key fits an invited mat"
+    with scenarios {
   with_server(() => {
     line = join_for_key("pool", "ann")
     _ = send("ann", "invite moss")
@@ -702,7 +704,7 @@ test "between seas, a wrong key is no key, and no key fits an invited mat" with 
     key = each("wrongwrong", "7")
     expect send("spy", "join pool {name} {key}").ends_with("already has a mat named {name}.\n")
     expect send("spy", line.replace(" ann ", " moss ")).ends_with("a mat named moss.\n")
-    expect send("spy", line.replace(" ann ", " bob ")).starts_with("bob drifts in.")
+    expect send("spy", line.replace(" ann ", " bob ")).starts_with("{wrong_key}bob drifts in.")
   })
 }
 

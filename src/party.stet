@@ -160,25 +160,36 @@ pub fn Party.new(name: PartyName) -> Party { Party { name } }
 
 pub fn Party.is_empty(self) -> Bool { @guests.is_empty() }
 
-pub fn Party.join(edit self, name: Name, key: Str, link: Link) fails Refusal {
+// Seats a newcomer, whose key will be `key`, whatever they typed.
+pub fn Party.join(edit self, name: Name, typed_key: Text?, key: Str, link: Link) fails Refusal {
   claim never panics
   claim fails == not (old self).has_room_for(name)
   claim if fails Refusal(refusal) and (old self).has_key(name) { refusal.reason == not_a_name }
   claim if fails { self == old self } else { @has(name) }
 
-  @check_name(name)
+  warning = @check_join(name, typed_key)
   if @round is not none {
-    fail Refusal { reason: "That party is out at sea. Try again when they've finished it." }
+    fail Refusal {
+      reason: "{warning}That party is out at sea. Try again when they've finished it.",
+    }
   }
 
-  @admit(Guest { name, player: :person(key, link), outbox: Outbox {} })
+  newcomer = Guest { name, player: :person(key, link), outbox: Outbox { text: warning } }
+  @admit(newcomer) catch refusal { fail Refusal { reason: warning + refusal.reason } }
   @tell(@seat_of(name), @way_back(name, key) + how_to_start)
 }
 
 const not_a_name = "That's a key, not a name. Type: join PARTY NAME KEY"
+const wrong_key = "That key doesn't fit. It may be mistyped, or its seat may have gone.\n"
+
+// Returns the warning, if any, that a `join` gets before it's seated or refused.
+pub fn Party.check_join(self, name: Name, typed_key: Text?) -> Text fails Refusal {
+  @check_name(name)
+  if typed_key is some(key) and not @is_key_to(name, key) { wrong_key } else { "" }
+}
 
 // A key would pass for a name, and everyone would be shown it.
-pub fn Party.check_name(self, name: Name) fails Refusal {
+fn Party.check_name(self, name: Name) fails Refusal {
   claim fails == @has_key(name)
 
   if @guests.any(guest => guest.has_key(name)) { fail Refusal { reason: not_a_name } }

@@ -13,7 +13,7 @@ pub const five_names: List<Name> = ["ed", "ann", "di", "bob", "cy"]
 pub fn key_for(name: Name) -> Text { name.pad_end(10, 'z') }
 
 pub fn arrive(edit party: Party, name: Name) {
-  party.join(name, key_for(name), Link { id: 0, since: Clock.monotonic() })
+  party.join(name, none, key_for(name), Link { id: 0, since: Clock.monotonic() })
 }
 
 pub fn come_back(edit party: Party, name: Name) {

@@ -36,8 +36,8 @@ pub fn new() -> SharedState<State> { shared_state.new(State {}, State.visit_tabl
 pub unique type Membership { party_name: PartyName, name: Name, link: Link }
   cleanup leave(party_name, name, link)
 
-// A key that doesn't fit the seat is ignored. Returns none, and leaves the seat alone, if the key
-// fits but another connection took the seat less than `pace` ago.
+// Without a key that fits the seat, this is a newcomer. Returns none, and leaves the seat alone, if
+// the key fits but another connection took the seat less than `pace` ago.
 pub fn join(party_name: PartyName, name: Name, typed_key: Text?, pace: Duration) -> Membership?
     fails Refusal {
   link: Link? = shared_state.change(Shared, (state, tx) => {
@@ -50,7 +50,7 @@ pub fn join(party_name: PartyName, name: Name, typed_key: Text?, pace: Duration)
       parting = party.come_back(name, key, newest)
       state.part_with(parting)
     } else {
-      party.join(name, new_key(), newest)
+      party.join(name, typed_key, new_key(), newest)
     }
 
     tx.wake_all(news_of(party_name))
@@ -61,9 +61,10 @@ pub fn join(party_name: PartyName, name: Name, typed_key: Text?, pace: Duration)
 }
 
 // Checks a `join` that can't go on, since its connection already has a seat.
-pub fn check_name(party_name: PartyName, name: Name) fails Refusal {
-  shared_state.read(Shared, state => {
-    if state.parties.get(party_name) is some(party) { party.check_name(name) }
+pub fn check_join(party_name: PartyName, name: Name, typed_key: Text?) -> Text fails Refusal {
+  shared_state.read(Shared, state => match state.parties.get(party_name) {
+    some(party) => party.check_join(name, typed_key)
+    none => Party.new(party_name).check_join(name, typed_key)
   })
 }
 

@@ -147,9 +147,9 @@ fn attend(edit connection: listener.Connection, membership: Membership) {
         :blank => {}
         :help => connection.send(help)
         :quit => return connection.send(farewell)
-        :join(party_name, name, _) => {
-          state.check_name(party_name, name)
-          connection.send("You are already at a party.\n")
+        :join(party_name, name, key) => {
+          warning = state.check_join(party_name, name, key)
+          connection.send("{warning}You are already at a party.\n")
         }
         :invite(name) => membership.invite(name)
         :dismiss(name) => membership.dismiss(name)
