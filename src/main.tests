@@ -1098,3 +1098,20 @@ test "a join is told that its key doesn't fit exactly when it doesn't, and nobod
     expect rest != "" and not (rest + receive("ann") + receive("bob")).contains("doesn't fit")
   })
 }
+
+test "a later sea's opening says to ask for its own numbers" with scenarios {
+  with_server(() => {
+    gather("pool", ["ann"])
+    _ = send("ann", "invite moss")
+    expect send("ann", "start 3").starts_with("""
+
+      === Sea 3: The Whispering Strait ===
+      Each bay holds 10 to 27 iron. You have 7 days to bubble over together.
+      This sea has a gentle current, which carries up to 1 bubble of each hint
+      on to the next bay. One bubble always stays where it was sent.
+      If you play by the custom, type custom for this sea's numbers.
+
+      --- Day 1 of 7 ---
+      """)
+  })
+}
