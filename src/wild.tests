@@ -295,3 +295,21 @@ test "if a person who came back goes again, a stand-in chooses at once" {
   expect outing.reply_to("ann", "story")
     .ends_with("Day 1: ann made 1; bob (wild) made 5 and sent ann 3.\n")
 }
+
+test "every sea's opening ends by pointing to its numbers, for each person and on each return" (
+  seed: u64,
+) {
+  var rng = random.new(seed)
+  sea = each(Sea.all)
+  deal = any_deal(edit rng, sea)
+  var outing = set_sail(edit rng, sea, deal)
+  while not outing.is_over() {
+    for mat in outing.mats {
+      if not mat.is_here { continue }
+      opening = mat.seen.cut_text("\n--- Day 1 of").0
+      expect opening.ends_with("\nIf you play by the custom, type custom for this sea's numbers.\n")
+    }
+
+    outing.move_on(edit rng)
+  }
+}
