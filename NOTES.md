@@ -56,6 +56,8 @@
 - A wild mat chooses as each morning begins, unannounced. It follows the custom, in which only hints
   carry meaning. Whatever people do, its choice is legal, and it makes 5 on the last day. `custom`
   explains it in 24 lines of 80 columns, for the sea being played, or else the next one.
+- Every sea's opening, also for a person who comes back, ends with `If you play by the custom, type
+  custom for this sea's numbers.`
 - A wild mat stands in for a person who quits or is disconnected at sea, and the rest are told. A
   plan that the person had chosen stands, and otherwise it chooses at once. It's marked `(wild)` like
   an invited mat, and leaves after the rock, even if the sea was stopped.

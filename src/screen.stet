@@ -39,17 +39,19 @@ fn labels(names: [Text], are_wild: [Bool]) -> List<Text> {
 }
 
 pub fn arrival(sea: Sea) -> Text {
-  heading = """
+  var text = """
 
     === Sea {sea.number()}: {sea.title} ===
     Each bay holds {sea.least_iron} to {sea.most_iron} iron. You have {sea.days} days to bubble over together.
 
     """
 
-  if sea.drift == 0 { return heading }
-  heading
-    + "This sea has {waters(sea)}, which carries up to {bubbles(sea.drift)} of each hint\n"
-    + "on to the next bay. One bubble always stays where it was sent.\n"
+  if sea.drift > 0 {
+    text += "This sea has {waters(sea)}, which carries up to {bubbles(sea.drift)} of each hint\n"
+      + "on to the next bay. One bubble always stays where it was sent.\n"
+  }
+
+  text + "If you play by the custom, type custom for this sea's numbers.\n"
 }
 
 pub fn morning(view: View, names: [Text], are_wild: [Bool]) -> Text {
