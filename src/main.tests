@@ -1115,3 +1115,16 @@ test "a later sea's opening says to ask for its own numbers" with scenarios {
       """)
   })
 }
+
+const stand_in_warning = "A stand-in reads all hints by the custom, whatever you had agreed.\n"
+
+test "help warns how a stand-in reads hints, and so does a dismissal" with scenarios {
+  with_server(() => {
+    expect send("ann", "help").contains(stand_in_warning)
+    gather("pool", ["ann", "bob"])
+    _ = send("ann", "start")
+    wait(2m)
+    _ = send("ann", "dismiss bob")
+    expect receive("bob").contains("and a wild mat stands in.\n{stand_in_warning}To get your seat")
+  })
+}

@@ -277,6 +277,7 @@ test "a person who came back can be dismissed once the morning is two minutes ol
   expect outing.party.dismiss("ann", "bob", dawn + 120s) is not none
   expect outing.party.take_outbox("ann").text == """
     ann has dismissed bob, so a wild mat stands in. Here: ann, bob (wild).
+    A stand-in reads all hints by the custom, whatever you had agreed.
 
     """
 
