@@ -175,6 +175,7 @@ fn Outbox.after_stand_in(
   proved require view.is_for(names.size) and are_wild.size == names.size
 
   outbox = @plus("{why}, so a wild mat stands in. {screen.roll_call(names, are_wild)}\n")
+    .plus("A stand-in reads all hints by the custom, whatever you had agreed.\n")
   if is_dusk { outbox.after_dusk(view, names, are_wild) } else { outbox }
 }
 
