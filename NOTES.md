@@ -61,6 +61,8 @@
 - A wild mat stands in for a person who quits or is disconnected at sea, and the rest are told. A
   plan that the person had chosen stands, and otherwise it chooses at once. It's marked `(wild)` like
   an invited mat, and leaves after the rock, even if the sea was stopped.
+- The news of a stand-in, even to a person who is dismissed, is followed by `A stand-in reads all
+  hints by the custom, whatever you had agreed.` `help` says so too.
 - Once a morning is two minutes old, anyone else at the party may dismiss a person who hasn't chosen.
   That person is told who did it and how to come back, and is disconnected. A wild mat stands in.
   Coming back doesn't restart the two minutes.

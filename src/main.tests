@@ -202,8 +202,9 @@ test "a sea goes on when a player vanishes, and is called off when one stops it"
     _ = send("ann", "make 3 send cy 2")
     close("bob")
     wait(1s)
-    expect receive("cy")
-      .ends_with("bob has gone, so a wild mat stands in. Here: ann, bob (wild), cy.\n")
+    expect receive("cy").ends_with(
+      "bob has gone, so a wild mat stands in. Here: ann, bob (wild), cy.\n{stand_in_warning}"
+    )
     expect send("cy", "dismiss bob") == "A wild mat can only be dismissed between seas.\n"
 
     ending = send("cy", "stop")
@@ -590,7 +591,8 @@ test "wild mats stand in for friends who go, and leave after the rock" with scen
     _ = send("ann", "make 0")
     _ = send("cy", "quit")
     expect receive("ann").starts_with(
-      "cy has gone, so a wild mat stands in. Here: ann, bob (wild), cy (wild).\n\nDusk falls on day 2."
+      "cy has gone, so a wild mat stands in. Here: ann, bob (wild), cy (wild).\n"
+        + "{stand_in_warning}\nDusk falls on day 2."
     )
 
     for _ in 3..=4 { _ = send("ann", "make 0") }
@@ -800,7 +802,8 @@ test "a friend who hasn't chosen in two minutes can be dismissed, and can come b
     expect send("bob", "dismiss ann") == "ann has already chosen.\n"
     expect send("bob", "dismiss bob") == "You can't dismiss yourself. Type quit to leave.\n"
     expect send("ann", "dismiss bob").starts_with(
-      "ann has dismissed bob, so a wild mat stands in. Here: ann, bob (wild).\n\nDusk falls on day {today}."
+      "ann has dismissed bob, so a wild mat stands in. Here: ann, bob (wild).\n"
+        + "{stand_in_warning}\nDusk falls on day {today}."
     )
 
     last_words = write_bytes("bob", "", 5s)

@@ -334,7 +334,8 @@ pub fn Party.dismiss(edit self, host: Name, name: Name, now: MonotonicTime) -> P
   }
 
   parting = @guests[seat].parting(
-    "{host} has dismissed you, since you hadn't chosen, and a wild mat stands in.\n{@way_back(name, key)}"
+    "{host} has dismissed you, since you hadn't chosen, and a wild mat stands in.\n"
+      + "{stand_in_warning}\n{@way_back(name, key)}"
   )
   @stand_in(seat, "{host} has dismissed {name}")
   parting
@@ -387,10 +388,22 @@ fn Party.stand_in(edit self, seat: Seat, why: Str) {
   key = @guests[seat].player.key() else panic("only a person has a stand-in")
   @guests[seat].player = :stand_in(key)
   @guests[seat].outbox = closed_outbox
-  @tell_everyone("{why}, so a wild mat stands in. {@roll_call()}\n")
+  @announce_stand_in(why)
 
   playing.stand_in(seat)
   if playing.end_day(@are_wild()) { @begin_night(playing) } else { @round = playing }
+}
+
+pub const stand_in_warning = "A stand-in reads all hints by the custom, whatever you had agreed."
+
+fn Party.announce_stand_in(edit self, why: Str) {
+  claim @has_players_of(old self)
+  claim every seat, guest in old @guests {
+    @guests[seat].outbox == guest.outbox.after_news_of_stand_in(why, @names(), @are_wild())
+  }
+
+  @tell_everyone("{why}, so a wild mat stands in. {@roll_call()}\n")
+  @tell_everyone("{stand_in_warning}\n")
 }
 
 fn Party.see_off(edit self, seat: Seat) {

@@ -174,9 +174,15 @@ fn Outbox.after_stand_in(
 ) -> Outbox {
   proved require view.is_for(names.size) and are_wild.size == names.size
 
-  outbox = @plus("{why}, so a wild mat stands in. {screen.roll_call(names, are_wild)}\n")
-    .plus("A stand-in reads all hints by the custom, whatever you had agreed.\n")
+  outbox = @after_news_of_stand_in(why, names, are_wild)
   if is_dusk { outbox.after_dusk(view, names, are_wild) } else { outbox }
+}
+
+fn Outbox.after_news_of_stand_in(self, why: Str, names: [Text], are_wild: [Bool]) -> Outbox {
+  proved require are_wild.size == names.size
+
+  @plus("{why}, so a wild mat stands in. {screen.roll_call(names, are_wild)}\n")
+    .plus("A stand-in reads all hints by the custom, whatever you had agreed.\n")
 }
 
 // At sea, a person who comes back is sent only their own seat's diary and plan. The rest are sent

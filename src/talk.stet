@@ -3,7 +3,7 @@ import net
 import tasks
 import server/listener
 import ./command { Command, Misread, Name, PartyName }
-import ./party { Refusal }
+import ./party { Refusal, stand_in_warning }
 import ./state { Membership }
 
 const max_line_size = 256
@@ -41,6 +41,9 @@ const help = """
     Fizz without the others and the volcano gulps your oxygen down, and belches
     fresh iron into your bay. In later seas, a current carries part of each hint
     on to the next bay.
+
+    If a friend goes or is dismissed at sea, a wild mat stands in.
+    {stand_in_warning}
 
     A tip: more bubbles might mean more iron, and the last day suits a party.
 
