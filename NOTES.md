@@ -1,10 +1,9 @@
 # Notes
 
 ## Open questions
-- Is it right that at sea the story leaves out two numbers when its reader fizzed? The ticket asks for
-  the rock's words, but "gulped 6 bubbles from bob, and belched 7 iron" would tell bob the iron that
-  he had, and the iron that he has. Rule 1 outranks that, so until the sea ends, bob alone reads
-  "The volcano gulped oxygen from bob, and belched fresh iron."
+- Should rule 14 cover a word that isn't exactly a key of that party? A player who leaves out their
+  name and also mistypes their key by a letter is seated under that word, which shows most of the key.
+  A key that's typed as a name at another party is shown there. Both are taken as names today.
 
 ## Rules that must always hold
 1. I'm never shown my own iron while a sea is being played.
@@ -38,7 +37,7 @@
 - A plan may be changed until the last mat has chosen, and a change that arrives just after dusk is
   the next day's plan. The others are told once that a person has chosen, and never that they
   changed their mind.
-- Codes by timing, or by how much a mat makes, are left to the friends' honour.
+- Codes by timing, by how much a mat makes, or by coming and going, are left to the friends' honour.
 - At dusk everyone sees every hint, and who fizzed. How much was made or gulped is told only in the
   story and the rock.
 - `story` gets a heading, and the rock's paragraph for each day whose dusk has fallen, oldest first.

@@ -14,6 +14,9 @@ server plays, let you play alone, and stand in for friends who go.
 Each player connects with any line-by-line client, such as `nc 127.0.0.1 7411`. For friends on other
 machines, listen on an address that they can reach. One server holds many parties, and saves nothing.
 
+Choose a party name that's hard to guess. Anyone who knows it can join between seas, and a stranger
+can't be removed.
+
 | Type | To |
 |-|-|
 | `join tidepool ann` | join the party "tidepool" as ann. Your friends name the same party |
@@ -61,7 +64,7 @@ until the sea is over. Those numbers would tell you your iron.
 
 - Wild mats are marked `(wild)`. They choose as each morning begins, by one fixed custom in which
   only hints carry meaning. If every person follows it too, you win. Don't type `custom` if you'd
-  rather find a way of your own.
+  rather find a way of your own. Its numbers depend on the sea, so ask again as each one begins.
 - If you quit, are disconnected or are dismissed at sea, a wild mat stands in until the rock. It
   knows only what you were shown, and a plan that you had chosen stands.
 - **A stand-in reads all hints by the custom, whatever you and your friends had agreed.** If you were
@@ -70,6 +73,8 @@ until the sea is over. Those numbers would tell you your iron.
   and it isn't encrypted on its way.
 - When you come back, a plan that you chose for today still stands. One that your stand-in chose is
   discarded unseen, and dusk waits for you.
+- A key lasts as long as its seat, which goes if you drop between seas, and it can't be changed.
+  You're told when one doesn't fit. If you're then seated as a newcomer, keep the new key.
 - A party ends when its last person goes, even at sea.
 
 ## What's proved
@@ -95,9 +100,13 @@ With those left out, these rules are proved:
   is wild (src/party_secrecy.stet). Other refusals, and what you're told on losing your seat, are only
   tested. Nothing is proved or tested about how long a reply takes.
 - **At sea, the party hands over your seat only for your key.** Nobody new joins, nobody changes
-  seats, and your key stays the same. Using it changes no plan and no other seat. That a connection
-  can't use your seat without being handed it, that your old one is closed, and that your key is
-  random and told only to you, are only tested.
+  seats, and your key stays the same. Using it discards a plan that your stand-in chose, and changes
+  no other plan, no other seat and not the morning's age. That a connection can't use your seat
+  without being handed it, that your old one is closed, and that your key is random and told only to
+  you, are only tested.
+- **No mat is given a name that's the key of a seat at its party.** `join` and `invite` refuse it,
+  always in the same words. That no other line shows your key to a friend is only tested. A mistyped
+  key, or one from another party, counts as a name.
 - **Plans are secret until dusk.** Until the last mat has chosen, a choice changes nothing but that
   mat's plan. The others are told once that you've chosen, and nothing when you look, change your mind
   or are refused. A plan with legal amounts is accepted, unless its hint is for yourself or for someone
@@ -106,6 +115,7 @@ With those left out, these rules are proved:
   its plan is legal, and makes 5 on the last day.
 - **A sea waits for people, and never for a wild mat.** Each morning begins with a plan for every
   wild mat, and none for any person. A stand-in keeps the plan that it finds, or else chooses at once.
+  While you hold your seat, it never has a wild mat's plan, so dusk can't fall until you've chosen.
 - **At sea, you can be dismissed exactly when** someone else asks, you have no plan, and the morning
   is at least two minutes old. Timing the morning is only tested.
 - **Every bubble is accounted for.** Each day, and over a whole sea, all that's made rusts iron, is
@@ -118,7 +128,7 @@ With those left out, these rules are proved:
 - **Anyone at the party may ask for the story.** Asking changes nothing, and nobody else is told.
 - **Every sea can be won in its days, by the custom,** for two to five mats and every deal. It's
   never lost if every plan is the custom's for the day on which it's played, whichever seats are wild
-  and whenever stand-ins take over (src/convention.stet). A line that arrives just after dusk is
+  and whenever people go or return (src/convention.stet). A line that arrives just after dusk is
   played on the next day, and so can lose. That the text of `custom` gives the same rules, and that
   the screen shows enough to follow them, are only tested.
 - **You win exactly when every bay fizzes on the same day.** Only three things end a sea: `stop`, the
@@ -142,5 +152,7 @@ With those left out, these rules are proved:
 - **Connections.** src/main.tests runs the server with players who act at once, vanish, stop reading,
   flood it, type nonsense or share a key, and with parties that share names. test/run.stet plays
   thirty full parties at once on real sockets, and thirty in which a person comes back.
+- **Warnings:** that you're told when your key doesn't fit, that each sea's opening points to `custom`,
+  and that `help` and your own dismissal say how a stand-in reads hints.
 - **The rest:** what each line means, the limits and timeouts, the `(wild)` marks, which sea comes
   next, and the toasts.

@@ -1,4 +1,5 @@
 # Reviews
+The owner has since decided points 1 to 10 and the question about the story. NOTES.md has the rules.
 
 ## 2027-01-06, at b64778d
 **No bug found.** All of this was tried on the built server, over real sockets.
