@@ -75,6 +75,8 @@ until the sea is over. Those numbers would tell you your iron.
   discarded unseen, and dusk waits for you.
 - A key lasts as long as its seat, which goes if you drop between seas, and it can't be changed.
   You're told when one doesn't fit. If you're then seated as a newcomer, keep the new key.
+- If you type your key where a name belongs, it's refused, so that your friends aren't shown it. Only
+  an exact key of that party is refused. A mistyped key, or one from another party, is taken as a name.
 - A party ends when its last person goes, even at sea.
 
 ## What's proved
