@@ -151,7 +151,7 @@ With those left out, these rules are proved:
   belches or its friends' plans, and that mat has to be sent the same text.
 - **The custom in words.** A plain player reads `custom` and the screen. It chooses as a wild mat
   does in any game, and wins at real parties where people leave, are dismissed and come back.
-- **Connections.** src/main.tests runs the server with players who act at once, vanish, stop reading,
+- **Connections.** src/scenes/ runs the server with players who act at once, vanish, stop reading,
   flood it, type nonsense or share a key, and with parties that share names. test/run.stet plays
   thirty full parties at once on real sockets, and thirty in which a person comes back.
 - **Warnings:** that you're told when your key doesn't fit, that each sea's opening points to `custom`,

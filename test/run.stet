@@ -1,5 +1,5 @@
 // Has many full parties play the longest sea at once, on the built server and real sockets. Tests
-// of behavior and races go in src/main.tests.
+// of behavior and races go in src/scenes/.
 import exec
 import net
 import settings
