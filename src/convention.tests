@@ -3,7 +3,7 @@ import ./command
 import ./newcomer
 import ./script { RiggedLuck, five_names, party_of }
 
-test "the convention wins every deal for two mats, and for three" {
+test "the custom wins every deal for two mats, and for three" {
   set_time_limit(120s)
   sea = each(Sea.all)
   for a in sea.least_iron..=sea.most_iron {
@@ -16,7 +16,7 @@ test "the convention wins every deal for two mats, and for three" {
 
 // The proof is about views and plans. This shows that the screen tells enough of a view, that
 // `custom` tells enough of the rules, and that a party accepts the plans.
-test "it also wins at a real party, by reading the screen and typing commands" (seed: u64) {
+test "people win at a real party by reading the screen and typing what custom says" (seed: u64) {
   var rng = random.new(seed)
   sea = Sea.all[rng.below(Sea.all.size)]
   names = five_names[..2 + rng.below(4)]

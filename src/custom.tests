@@ -21,7 +21,7 @@ fn gift(to: day.Seat, bubbles: Bubbles) -> Plan {
   Plan { made: bubbles, hint: Hint { to, bubbles } }
 }
 
-test "both hints tell of the iron that the friend was dealt, however it has changed" {
+test "a wild mat's two hints tell of the iron that its pupil was dealt, however it has changed" {
   expect choice_after(:shallows, [10, 15, 10], []) == Plan { ..gift(1, 2), made: 4 }
   expect choice_after(:shallows, [10, 15, 10], [(Plan { made: 5 }, rest)])
     == Plan { ..gift(1, 3), made: 5 }

@@ -43,7 +43,7 @@ test "a player is sent the same bytes, whatever their own iron" (
   for at in 0..min(with_least.size, with_more.size) { expect with_least[at] == with_more[at] }
 }
 
-test "that holds through a whole sea with hints and a tide" {
+test "through a whole sea with hints and a tide, a player's own iron changes nothing they're sent" {
   var turns = List<Turn>()
   for _ in 0..8 {
     for seat in 0..3 {
@@ -70,7 +70,7 @@ test "a player who stops reading is cut off, and the others aren't" {
   expect 65_536 - 100 < outbox.text.size < 65_536 + 100
 }
 
-test "any player may start a sea or stop it, and then it's the next one" {
+test "any player may start a sea or stop it, and a stopped sea is offered again" {
   var party = party_of(names)
   (starter, stopper) = (names[each(0..3)], names[each(0..3)])
   party.act(starter, :start(:gyre))

@@ -18,7 +18,7 @@ fn eventful_game() -> Text {
   played.retold(["ann", "bob"])
 }
 
-test "the widest layer still fits in 80 columns" {
+test "the rock's widest layer fits in 80 columns" {
   var played = Game.new(:ocean, [10, 35, 35, 35, 35])
   gift = Plan { made: 5, hint: Hint { to: 0, bubbles: 3 } }
   for _ in 0..2 {
@@ -180,7 +180,7 @@ test "lone fizzes on the last day are each retold with their own belch" {
   )
 }
 
-test "the account marks each plan that a wild mat chose" {
+test "the rock marks each plan that a wild mat chose" {
   var played = Game.new(:shallows, [18, 18])
   played.dusk([Plan { made: 1 }, Plan { made: 2 }], [3, 3])
   played.dusk([Plan { made: 3 }, Plan { made: 4, is_wild: true }], [3, 3])

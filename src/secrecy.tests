@@ -28,7 +28,7 @@ test "no player is sent anything that depends on the iron they were dealt" (seed
   }
 }
 
-test "nor on the iron that they were belched" (seed: u64) {
+test "no player is sent anything that depends on the iron they were belched" (seed: u64) {
   var rng = random.new(seed)
   sea = Sea.all[rng.below(Sea.all.size)]
   one = any_script(edit rng, sea, 2 + rng.below(4))

@@ -49,7 +49,8 @@ test "a flood of commands doesn't drop a friend who is reading" with scenarios {
   })
 }
 
-test "nor one whose link stalls for a second at a time" with scenarios {
+test "a flood of commands doesn't drop a friend whose link stalls for a second at a time"
+    with scenarios {
   with_server(() => {
     gather("pool", ["ann", "bob"])
     replies = tasks.map(["bob", "ann"], name => {

@@ -2,10 +2,17 @@
 import server/scenarios { wait }
 import ../main { gather, receive, send, stand_in_warning, win_by_cheating, with_server }
 
-test "help has the commands for wild mats and keys" with scenarios {
+test "help has the commands for wild mats, keys and the story" with scenarios {
   with_server(() => {
     help = send("ann", "help")
-    for usage in ["invite moss", "dismiss moss", "dismiss bob", "custom", "join PARTY NAME KEY"] {
+    for usage in [
+      "invite moss",
+      "dismiss moss",
+      "dismiss bob",
+      "custom",
+      "join PARTY NAME KEY",
+      "story",
+    ] {
       expect help.contains("\n  {usage}  ")
     }
   })

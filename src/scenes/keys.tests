@@ -115,7 +115,7 @@ test "a key that's typed as a name is refused, and nobody else is told" with sce
   })
 }
 
-test "that refusal comes before any other, for any seat's key" with scenarios {
+test "any seat's key is refused as a name, in place of any other refusal" with scenarios {
   with_server(() => {
     keys = five_names.map(name => key_in(join_for_key("pool", name)))
     _ = send("ann", each("look", "start"))

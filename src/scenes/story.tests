@@ -5,9 +5,9 @@ import ../main { five_names, gather, receive, send, with_server }
 
 const no_story = "There is no story yet.\n"
 
-test "story is in the help, needs a party, and has nothing to tell before a dusk" with scenarios {
+test "story needs a party, and has nothing to tell before a dusk" with scenarios {
   with_server(() => {
-    expect send("ann", "help").contains("\n  story  ")
+    _ = receive("ann")
     expect send("ann", "story") == "First join a party, as in: join tidepool ann\n"
     gather("pool", ["ann"])
     expect send("ann", "story") == no_story
