@@ -42,6 +42,21 @@ test "a key brings a person back to the sea so far, without their stand-in's pla
   })
 }
 
+test "between seas, a person who comes back is told how to start, and no key" with scenarios {
+  with_server(() => {
+    gather("tidepool", ["ann"])
+    line = join_for_key("tidepool", "bob")
+    for connection in ["ann", "second"] { _ = receive(connection) }
+
+    news = "bob is back. Here: ann, bob.\n"
+    expect send("second", line)
+      == "{news}When everyone is here, type start. Type look to see the seas.\n"
+    expect receive("ann") == news
+    last_words = write_bytes("bob", "", 5s)
+    expect last_words.bytes() == replaced.bytes and last_words.is_closed()
+  })
+}
+
 test "a key takes the seat from an old connection, at sea or in a full party" with scenarios {
   with_server(() => {
     gather("pool", ["ann"])

@@ -53,6 +53,28 @@ test "a friend who hasn't chosen in two minutes can be dismissed, and can come b
   })
 }
 
+test "a dismissed friend who comes back holds up dusk, and can be dismissed again at once"
+    with scenarios {
+  with_server(() => {
+    gather("tidepool", ["ann"])
+    line = join_for_key("tidepool", "bob")
+    gather("tidepool", ["cy"])
+    for typed in ["start", "make 1"] { _ = send("ann", typed) }
+    wait(2m)
+    expect send("ann", "dismiss bob").starts_with("ann has dismissed bob")
+    _ = send("second", line)
+    _ = receive("ann")
+
+    expect send("ann", "dismiss cy")
+      == "ann has dismissed cy, so a wild mat stands in. Here: ann, bob, cy (wild).\n"
+        + stand_in_warning
+    expect send("ann", "look").ends_with("You will make 1 oxygen. Waiting for bob.\n")
+
+    reply = send("ann", "dismiss bob")
+    expect reply.starts_with("ann has dismissed bob") and reply.contains("Dusk falls on day 1.")
+  })
+}
+
 test "a friend who is dismissed on the last day is told so, though their seat goes" with scenarios {
   with_server(() => {
     gather("pool", ["ann", "bob"])

@@ -95,6 +95,40 @@ test "a join is told that its key doesn't fit exactly when it doesn't, and nobod
   })
 }
 
+test "a join from a connection that has a seat is refused, after any word about its key"
+    with scenarios {
+  with_server(() => {
+    gather("tidepool", ["ann"])
+    key = key_in(join_for_key("tidepool", "bob"))
+    _ = receive("ann")
+
+    already_seated = "You are already at a party.\n"
+    expect send("bob", "join tidepool bob {key}") == already_seated
+    expect send("bob", "join reef {key}") == already_seated
+    expect send("bob", "join tidepool bob wrong") == wrong_key + already_seated
+    expect send("bob", "join reef bob {key}") == wrong_key + already_seated
+    expect receive("ann") == ""
+  })
+}
+
+test "a join hears first of a wrong key, and of a full party rather than a taken name"
+    with scenarios {
+  with_server(() => {
+    gather("tidepool", ["ann", "bob"])
+    _ = receive("second")
+    expect send("second", "join tidepool bob wrong")
+      == "{wrong_key}That party already has a mat named bob.\n"
+
+    for name in ["moss", "fern", "reed"] { _ = send("ann", "invite {name}") }
+    full = "That party already has 5 mats.\n"
+    expect send("second", "join tidepool bob wrong") == wrong_key + full
+    expect send("ann", "invite bob") == full
+
+    _ = send("ann", "start")
+    expect send("second", "join tidepool bob wrong") == wrong_key + out_at_sea
+  })
+}
+
 test "a key that's typed as a name is refused, and nobody else is told" with scenarios {
   with_server(() => {
     gather("tidepool", ["ann"])
@@ -125,6 +159,20 @@ test "any seat's key is refused as a name, in place of any other refusal" with s
       expect send("ann", "join pool {key}") == not_a_name
       expect send("second", "join pool {key}") == not_a_name
     }
+  })
+}
+
+test "a mistyped key, or the key of another party, is taken as a name" with scenarios {
+  with_server(() => {
+    gather("tidepool", ["ann"])
+    key = key_in(join_for_key("tidepool", "bob"))
+    for connection in ["ann", "second", "third"] { _ = receive(connection) }
+
+    mistyped = "{key[..9]}{if key.ends_with("a") { "b" } else { "a" }}"
+    news = "{mistyped} drifts in. Here: ann, bob, {mistyped}.\n"
+    expect send("second", "join tidepool {mistyped}").starts_with(news)
+    expect receive("ann") == news
+    expect send("third", "join reef {key}").starts_with("{key} drifts in. Here: {key}.\n")
   })
 }
 

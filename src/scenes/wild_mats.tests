@@ -93,6 +93,34 @@ test "a sea goes on when a player vanishes, and is called off when one stops it"
   })
 }
 
+test "a stopped sea's rock leaves out today's plans, and then its stand-in goes" with scenarios {
+  with_server(() => {
+    gather("tidepool", ["ann", "bob"])
+    for line in ["start", "make 1"] { _ = send("ann", line) }
+    for line in ["make 2 send ann 1", "make 4"] { _ = send("bob", line) }
+    close("bob")
+    wait(1s)
+    _ = receive("ann")
+
+    ending = send("ann", "stop")
+    expect ending.starts_with("\nann wants to stop, so this sea is called off.\n")
+    expect not ending.lower_ascii().contains("day 2")
+    expect ending.ends_with("""
+      Read from the bottom up, it says:
+        Day 1: ann made 1; bob made 2 and sent ann 1.
+
+      Every bubble is accounted for: 3 made = 3 turned to rust + 0 gulped by the
+      volcano + 0 in the sky.
+
+      bob drifts away. Here: ann.
+
+      Type start for sea 1, The Warm Shallows.
+
+      """)
+    expect send("ann", "start") == "One mat is no party. Wait for a friend.\n"
+  })
+}
+
 test "wild mats stand in for friends who go, and leave after the rock" with scenarios {
   with_server(() => {
     gather("pool", ["ann", "bob", "cy"])
