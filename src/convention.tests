@@ -1,7 +1,6 @@
 import random
-import ./command
+import ./helpers { any_deal, five_names, party_of, start_sea, type_in }
 import ./newcomer
-import ./script { RiggedLuck, five_names, party_of }
 
 test "the custom wins every deal for two mats, and for three" {
   set_time_limit(120s)
@@ -21,19 +20,14 @@ test "people win at a real party by reading the screen and typing what custom sa
   sea = Sea.all[rng.below(Sea.all.size)]
   names = five_names[..2 + rng.below(4)]
   var party = party_of(names)
-  with Random = RiggedLuck {
-    numbers: names.map(_ => rng.below(sea.most_iron - sea.least_iron + 1)),
-  } {
-    party.act(names[0], :start(sea))
-  }
+  start_sea(edit party, names[0], sea, any_deal(edit rng, sea, names.size))
 
   party.act(names[0], :custom)
   var seen = names.map(name => party.take_outbox(name).text)
   rules = copy seen[0]
   for _ in 0..sea.days {
     for seat, name in names {
-      :act(action) = command.parse(newcomer.next_line(rules, seen[seat])) else panic("no move")
-      party.act(name, action)
+      type_in(edit party, name, newcomer.next_line(rules, seen[seat]))
     }
 
     for seat, name in names { seen[seat] += party.take_outbox(name).text }

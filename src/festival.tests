@@ -1,6 +1,6 @@
-const names: List<Text> = ["ann", "bob", "cy", "di", "ed"]
+import ./helpers { unwrapped }
 
-fn unwrapped(text: Str) -> Text { text.words().list().join(" ") }
+const names: List<Text> = ["ann", "bob", "cy", "di", "ed"]
 
 test "each mat toasts a different creature, within 80 columns" (sea: Sea, seed: u64) {
   for mats in 2..=5 {

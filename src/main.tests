@@ -1,7 +1,7 @@
 // What the tests in scenes/ share. They run the real main on a simulated network and clock, so a
 // wait takes no time and a race can be repeated.
 import server/scenarios { write_bytes, write_bytes_until }
-import ./script { unwrapped }
+import ./helpers { unwrapped }
 
 pub const five_names: List<Text> = ["ann", "bob", "cy", "di", "ed"]
 

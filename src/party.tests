@@ -1,4 +1,4 @@
-import ./script { RiggedLuck, arrive, come_back, key_for, party_of }
+import ./helpers { RiggedLuck, arrive, come_back, key_for, party_of, start_sea }
 
 const names: List<Name> = ["ann", "bob", "cy"]
 
@@ -14,10 +14,11 @@ fn Turn.action(self) -> Action {
 // Plays the turns with bob's iron `surplus` above the sea's least, and returns what he's sent
 // after each, up to his first fizz or the end of the sea.
 fn sent_to_bob(sea: Sea, surplus: Surplus, turns: [Turn]) -> List<Text> {
-  with Random = RiggedLuck { numbers: [3, surplus, 6] } {
-    var party = party_of(names)
-    party.act("ann", :start(sea))
+  var party = party_of(names)
+  start_sea(edit party, "ann", sea, [3, surplus, 6].map(extra => sea.least_iron + extra))
 
+  // Every belch is the least that it can be.
+  with Random = RiggedLuck { numbers: [] } {
     var sent: List<Text> = [party.take_outbox("bob").text]
     for turn in turns {
       party.act(names[turn.seat], turn.action()) catch _ {}

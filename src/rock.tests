@@ -1,8 +1,9 @@
 import random
 import ./day { Hint, Plan }
 import ./game { Game }
+import ./helpers { unwrapped }
 import ./sea { Sea }
-import ./script { Mail, Script, Truth, any_script, unwrapped }
+import ./script { Mail, Script, Truth, any_script }
 
 fn Game.retold(self, names: [Text]) -> Text {
   retell(@record() else panic("the sea is over"), names)

@@ -2,7 +2,8 @@ import random
 import ./command { Name }
 import ./day { Hint, Plan }
 import ./game { Game }
-import ./script { Mail, Script, Truth, any_script, unwrapped }
+import ./helpers { unwrapped }
+import ./script { Mail, Script, Truth, any_script }
 
 const names: List<Text> = ["ann", "bob", "cy"]
 const people = [false; 3]

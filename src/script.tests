@@ -3,41 +3,9 @@
 import random { Rng }
 import ./command { Action, Gift, Name }
 import ./day { Hint, Plan }
+import ./helpers { RiggedLuck, any_deal, five_names, party_of, start_sea }
 import ./model { landings }
-import ./party { Link, Party }
 import ./sea { Sea }
-
-// Seats are in the order of joining, so these aren't in the alphabet's.
-pub const five_names: List<Name> = ["ed", "ann", "di", "bob", "cy"]
-
-pub fn key_for(name: Name) -> Text { name.pad_end(10, 'z') }
-
-pub fn arrive(edit party: Party, name: Name) {
-  party.join(name, none, key_for(name), Link { id: 0, since: Clock.monotonic() })
-}
-
-pub fn come_back(edit party: Party, name: Name) {
-  if not party.is_key_to(name, key_for(name)) { panic("{name} has no seat") }
-  _ = party.come_back(name, key_for(name), Link { id: 0, since: Clock.monotonic() })
-}
-
-pub fn party_of(names: [Name]) -> Party {
-  var party = Party.new("pool")
-  for name in names { arrive(edit party, name) }
-  party
-}
-
-// Gives the first numbers that it's asked for, and then always 0.
-pub data RiggedLuck { numbers: List<Int>, used: Size = 0 }
-
-pub RiggedLuck is Random {
-  fn below(edit self, n: Int) -> Int {
-    @used += 1
-    (@numbers.get(@used - 1) else 0).clamp(0, max(n - 1, 0))
-  }
-
-  fn bytes(edit self, n: Int) -> List<u8> { List.filled(n, 0) }
-}
 
 // Each way for a command to be refused at sea.
 pub type Blunder = hint_to_nobody | hint_to_self | start_again
@@ -102,7 +70,7 @@ pub fn any_plan(edit rng: Rng, seat: Int, mats: Int) -> Plan {
 
 // Mats who play at random seldom win, so in a third of the scripts they know their iron.
 pub fn any_script(edit rng: Rng, sea: Sea, mats: Int) -> Script {
-  deal = List.filled_by(mats, _ => sea.least_iron + rng.below(sea.most_iron - sea.least_iron + 1))
+  deal = any_deal(edit rng, sea, mats)
   var script = Script { sea, names: copy five_names[..mats], deal, days: [] }
   are_cheating = rng.below(3) == 0
   for _ in 0..sea.days {
@@ -152,9 +120,7 @@ pub data Mail { morning: Text = "", dusk: Text = "" }
 pub fn Script.play(self) -> List<List<Mail>> {
   var party = party_of(@names), days = List<List<Mail>>()
   for name in @names { _ = party.take_outbox(name) }
-  with Random = RiggedLuck { numbers: @deal.map(iron => iron - @sea.least_iron) } {
-    party.act(@names[0], :start(@sea))
-  }
+  start_sea(edit party, @names[0], @sea, @deal)
 
   for today in @days[..@truths().size] {
     var mail = List.filled(@names.size, Mail {})
@@ -181,9 +147,6 @@ pub fn Script.play(self) -> List<List<Mail>> {
 
   days
 }
-
-// Joins wrapped lines, and leaves one space between words.
-pub fn unwrapped(text: Str) -> Text { text.words().list().join(" ") }
 
 fn Script.action(self, move: Move) -> Action {
   match move.deed {

@@ -2,9 +2,11 @@
 import random { Rng }
 import tasks
 import ./command { Name }
+import ./helpers {
+  any_deal, arrive, come_back, five_names, party_of, reply_to, start_sea, type_in, unwrapped,
+}
 import ./newcomer
 import ./party { Party, Refusal }
-import ./script { RiggedLuck, arrive, come_back, five_names, party_of, unwrapped }
 import ./sea { Sea }
 
 // `seen` is all that a person has read on their latest connection. `chose_on` is the day that they
@@ -13,13 +15,18 @@ data Mat { name: Name, is_invited: Bool, is_here: Bool, seen: Text = "", chose_o
 
 fn Mat.today(self) -> Int { @seen.count("Dusk falls") + 1 }
 
-data Outing { party: Party, mats: List<Mat>, rules: Text = "" }
+// A sea in progress. `rng` decides who does what next.
+data Outing { rng: Rng, party: Party, mats: List<Mat> = [], rules: Text = "" }
 
-// The first mat is a person, since somebody has to make the party.
-fn set_sail(edit rng: Rng, sea: Sea, deal: [Int]) -> Outing {
-  var outing = Outing { party: party_of([]), mats: [] }
+// The seed picks the mats, their iron, and the sea unless one is chosen. The first mat is a person,
+// since somebody has to make the party.
+fn set_sail(seed: u64, chosen: Sea? = none) -> Outing {
+  var rng = random.new(seed)
+  sea = chosen else Sea.all[rng.below(Sea.all.size)]
+  deal = any_deal(edit rng, sea, 2 + rng.below(4))
+  var outing = Outing { rng, party: party_of([]) }
   for seat, name in five_names[..deal.size] {
-    is_invited = seat > 0 and rng.below(3) == 0
+    is_invited = seat > 0 and outing.rng.below(3) == 0
     if is_invited {
       outing.party.invite(five_names[0], name)
     } else {
@@ -29,21 +36,11 @@ fn set_sail(edit rng: Rng, sea: Sea, deal: [Int]) -> Outing {
     outing.mats.push(Mat { name, is_invited, is_here: not is_invited })
   }
 
-  with Random = RiggedLuck { numbers: deal.map(iron => iron - sea.least_iron) } {
-    outing.party.act(five_names[0], :start(sea))
-  }
-
+  start_sea(edit outing.party, five_names[0], sea, deal)
   outing.read_news()
   outing.party.act(five_names[0], :custom)
   outing.rules = outing.party.take_outbox(five_names[0]).text
   outing
-}
-
-fn any_deal(edit rng: Rng, sea: Sea) -> List<Int> {
-  List.filled_by(
-    2 + rng.below(4),
-    _ => sea.least_iron + rng.below(sea.most_iron - sea.least_iron + 1),
-  )
 }
 
 fn Outing.read_news(edit self) {
@@ -56,21 +53,16 @@ fn Outing.is_over(self) -> Bool {
   @mats.any(mat => mat.is_here and mat.seen.contains("splits a rock"))
 }
 
-fn Outing.type_in(edit self, name: Name, line: Str) {
-  :act(action) = command.parse(line) else panic("no move")
-  @party.act(name, action)
-}
-
 // One person follows the custom, leaves, is dismissed or comes back. One always stays.
-fn Outing.move_on(edit self, edit rng: Rng) {
-  seat = rng.below(@mats.size)
+fn Outing.move_on(edit self) {
+  seat = @rng.below(@mats.size)
   mat = copy @mats[seat]
   if mat.is_invited { return }
 
   friend = @mats
     .first_where(other => other.is_here and other.name != mat.name)
     .map(other => Name(other.name))
-  match rng.below(6) {
+  match @rng.below(6) {
     0 => {
       come_back(edit @party, mat.name)
       @mats[seat] = Mat { ..mat, is_here: true, seen: "" }
@@ -84,7 +76,7 @@ fn Outing.move_on(edit self, edit rng: Rng) {
       @mats[seat].is_here = false
     }
     else => if mat.is_here {
-      @type_in(mat.name, newcomer.next_line(@rules, mat.seen))
+      type_in(edit @party, mat.name, newcomer.next_line(@rules, mat.seen))
       @mats[seat].chose_on = mat.today()
     }
   }
@@ -99,11 +91,8 @@ fn rock_in(text: Str) -> Str {
 test "people who follow the custom win, whichever seats are wild and whoever comes and goes" (
   seed: u64,
 ) {
-  var rng = random.new(seed)
-  sea = Sea.all[rng.below(Sea.all.size)]
-  deal = any_deal(edit rng, sea)
-  var outing = set_sail(edit rng, sea, deal)
-  while not outing.is_over() { outing.move_on(edit rng) }
+  var outing = set_sail(seed)
+  while not outing.is_over() { outing.move_on() }
 
   people = outing.mats.filter(mat => mat.is_here)
   for mat in people {
@@ -120,13 +109,10 @@ test "people who follow the custom win, whichever seats are wild and whoever com
 test "whoever comes and goes, no dusk falls on a person until they've chosen that day's plan" (
   seed: u64,
 ) {
-  var rng = random.new(seed)
-  sea = Sea.all[rng.below(Sea.all.size)]
-  deal = any_deal(edit rng, sea)
-  var outing = set_sail(edit rng, sea, deal)
+  var outing = set_sail(seed)
   while not outing.is_over() {
     before = copy outing.mats
-    outing.move_on(edit rng)
+    outing.move_on()
     for seat, mat in outing.mats {
       if before[seat].is_here and mat.today() > before[seat].today() {
         expect mat.chose_on == before[seat].today()
@@ -146,12 +132,10 @@ fn sea_in(text: Str) -> List<Text> {
 test "a person who comes back is shown what they had been shown, and none of their own iron" (
   seed: u64,
 ) {
-  var rng = random.new(seed)
-  sea = Sea.all[rng.below(Sea.all.size)]
-  deal = any_deal(edit rng, sea)
-  var outing = set_sail(edit rng, sea, deal)
+  var outing = set_sail(seed)
   while not outing.is_over() {
-    mat = outing.mats[rng.below(deal.size)]
+    seat = outing.rng.below(outing.mats.size)
+    mat = outing.mats[seat]
     if mat.is_here {
       var party = copy outing.party
       come_back(edit party, mat.name)
@@ -162,7 +146,22 @@ test "a person who comes back is shown what they had been shown, and none of the
       }
     }
 
-    outing.move_on(edit rng)
+    outing.move_on()
+  }
+}
+
+test "every sea's opening ends by pointing to its numbers, for each person and on each return" (
+  seed: u64,
+) {
+  var outing = set_sail(seed, each(Sea.all))
+  while not outing.is_over() {
+    for mat in outing.mats {
+      if not mat.is_here { continue }
+      opening = mat.seen.cut_text("\n--- Day 1 of").0
+      expect opening.ends_with("\nIf you play by the custom, type custom for this sea's numbers.\n")
+    }
+
+    outing.move_on()
   }
 }
 
@@ -170,18 +169,17 @@ test "a person who comes back is shown what they had been shown, and none of the
 // `iron`, and a friend chose `line` that day just before the mat stood in.
 fn stand_in_deed(sea: Sea, iron: Int, days: Int, line: Str) -> Text {
   var party = party_of(["ann", "bob"])
-  with Random = RiggedLuck { numbers: [4, iron - sea.least_iron] } { party.act("ann", :start(sea)) }
-  var outing = Outing { party, mats: [] }
+  start_sea(edit party, "ann", sea, [sea.least_iron + 4, iron])
   for _ in 0..days {
-    outing.type_in("ann", "make 1 send bob 1")
-    outing.type_in("bob", "make 0")
+    type_in(edit party, "ann", "make 1 send bob 1")
+    type_in(edit party, "bob", "make 0")
   }
 
-  outing.type_in("ann", line)
-  outing.party.leave("bob")
-  outing.party.act("ann", :stop) catch _ {}
-  deed = unwrapped(rock_in(outing.party.take_outbox("ann").text)).cut_text("bob (wild)").1
-    else panic("no deed")
+  type_in(edit party, "ann", line)
+  party.leave("bob")
+  party.act("ann", :stop) catch _ {}
+  deed =
+    unwrapped(rock_in(party.take_outbox("ann").text)).cut_text("bob (wild)").1 else panic("no deed")
   deed.cut('.').0
 }
 
@@ -196,121 +194,95 @@ test "a stand-in's choice depends on neither its own iron nor a friend's plan fo
   )
 }
 
-// These people have just started sea 1. The first two were dealt 16 and 12 iron.
-fn first_morning(names: [Name]) -> Outing {
+// These two or three people have just started sea 1.
+fn first_morning(names: [Name]) -> Party {
   var party = party_of(names)
-  with Random = RiggedLuck { numbers: [6, 2] } { party.act(names[0], :start(:shallows)) }
-  Outing { party, mats: [] }
-}
-
-fn Outing.reply_to(edit self, name: Name, line: Str) -> Text {
-  _ = @party.take_outbox(name)
-  @type_in(name, line)
-  @party.take_outbox(name).text
+  start_sea(edit party, names[0], :shallows, [16, 12, 10][..names.size])
+  party
 }
 
 test "dusk waits for a person who comes back, so their line is played on the day they saw" {
-  var outing = first_morning(["ann", "bob"])
-  outing.type_in("ann", "make 3 send bob 1")
-  outing.type_in("bob", "make 5 send ann 3")
-  outing.party.leave("bob")
-  come_back(edit outing.party, "bob")
-  recap = outing.party.take_outbox("bob").text
+  var party = first_morning(["ann", "bob"])
+  type_in(edit party, "ann", "make 3 send bob 1")
+  type_in(edit party, "bob", "make 5 send ann 3")
+  party.leave("bob")
+  come_back(edit party, "bob")
+  recap = party.take_outbox("bob").text
 
-  expect outing.reply_to("ann", "make 5 send bob 3")
+  expect reply_to(edit party, "ann", "make 5 send bob 3")
     == "You will make 5 oxygen, and send 3 of it to bob. Waiting for bob.\n"
   expect recap.contains("--- Day 2 of 5") and recap.ends_with("with a hint: make 4 send ann 2\n")
-  expect outing.reply_to("bob", "make 3 send ann 1").contains("Dusk falls on day 2.")
+  expect reply_to(edit party, "bob", "make 3 send ann 1").contains("Dusk falls on day 2.")
 
   for (hers, his) in [(5, 4), (3, 0), (5, 5)] {
-    outing.type_in("ann", "make {hers}")
-    outing.type_in("bob", "make {his}")
+    type_in(edit party, "ann", "make {hers}")
+    type_in(edit party, "bob", "make {his}")
   }
 
-  ending = outing.party.take_outbox("ann").text
+  ending = party.take_outbox("ann").text
   expect ending.contains("SURPRISE!") and not rock_in(ending).contains("(wild)")
 }
 
 test "a plan that a person chose still stands when they come back" {
-  var outing = first_morning(["ann", "bob"])
-  outing.type_in("bob", "make 4")
-  outing.party.leave("bob")
-  come_back(edit outing.party, "bob")
-  expect outing.party.take_outbox("bob").text.ends_with(
+  var party = first_morning(["ann", "bob"])
+  type_in(edit party, "bob", "make 4")
+  party.leave("bob")
+  come_back(edit party, "bob")
+  expect party.take_outbox("bob").text.ends_with(
     "You will make 4 oxygen. Waiting for ann.\nThat stands unless you change it before dusk.\n"
   )
 
-  expect outing.reply_to("ann", "make 1").contains("Dusk falls on day 1.")
-  expect outing.reply_to("ann", "story").ends_with("Day 1: ann made 1; bob made 4.\n")
+  expect reply_to(edit party, "ann", "make 1").contains("Dusk falls on day 1.")
+  expect reply_to(edit party, "ann", "story").ends_with("Day 1: ann made 1; bob made 4.\n")
 }
 
 test "the first choice of a person who came back is announced once, and isn't marked wild" {
-  var outing = first_morning(["ann", "bob", "cy"])
-  outing.party.leave("bob")
+  var party = first_morning(["ann", "bob", "cy"])
+  party.leave("bob")
   friends: List<Name> = ["ann", "cy"]
-  for name in friends { outing.type_in(name, "make 1") }
-  come_back(edit outing.party, "bob")
-  for name in friends { _ = outing.party.take_outbox(name) }
+  for name in friends { type_in(edit party, name, "make 1") }
+  come_back(edit party, "bob")
+  for name in friends { _ = party.take_outbox(name) }
 
-  for line in ["make 2", "make 3"] { outing.type_in("bob", line) }
-  for name in friends {
-    expect outing.party.take_outbox(name).text == "bob has chosen.\n"
-  }
+  for line in ["make 2", "make 3"] { type_in(edit party, "bob", line) }
+  for name in friends { expect party.take_outbox(name).text == "bob has chosen.\n" }
 
-  for name in friends { outing.type_in(name, "make 1") }
-  story = outing.reply_to("ann", "story")
+  for name in friends { type_in(edit party, name, "make 1") }
+  story = reply_to(edit party, "ann", "story")
   expect story.contains("Day 1: ann made 1; bob (wild) made ")
   expect story.ends_with("Day 2: ann made 1; bob made 3; cy made 1.\n")
 }
 
 test "a person who came back can be dismissed once the morning is two minutes old" {
-  var outing = first_morning(["ann", "bob"])
+  var party = first_morning(["ann", "bob"])
   dawn = Clock.monotonic()
-  outing.party.leave("bob")
+  party.leave("bob")
   _ = tasks.sleep(100s)
-  come_back(edit outing.party, "bob")
-  _ = outing.party.take_outbox("ann")
-  expect outing.party.dismiss("ann", "bob", dawn + 119s) fails Refusal {
+  come_back(edit party, "bob")
+  _ = party.take_outbox("ann")
+  expect party.dismiss("ann", "bob", dawn + 119s) fails Refusal {
     reason: "It's too early. bob has 1 second left to choose.",
   }
 
-  expect outing.party.dismiss("ann", "bob", dawn + 120s) is not none
-  expect outing.party.take_outbox("ann").text == """
+  expect party.dismiss("ann", "bob", dawn + 120s) is not none
+  expect party.take_outbox("ann").text == """
     ann has dismissed bob, so a wild mat stands in. Here: ann, bob (wild).
     A stand-in reads all hints by the custom, whatever you had agreed.
 
     """
 
-  expect outing.reply_to("ann", "make 1").contains("Dusk falls on day 1.")
-  expect outing.reply_to("ann", "story")
+  expect reply_to(edit party, "ann", "make 1").contains("Dusk falls on day 1.")
+  expect reply_to(edit party, "ann", "story")
     .ends_with("Day 1: ann made 1; bob (wild) made 5 and sent ann 3.\n")
 }
 
 test "if a person who came back goes again, a stand-in chooses at once" {
-  var outing = first_morning(["ann", "bob"])
-  outing.party.leave("bob")
-  come_back(edit outing.party, "bob")
-  expect outing.reply_to("ann", "make 1") == "You will make 1 oxygen. Waiting for bob.\n"
+  var party = first_morning(["ann", "bob"])
+  party.leave("bob")
+  come_back(edit party, "bob")
+  expect reply_to(edit party, "ann", "make 1") == "You will make 1 oxygen. Waiting for bob.\n"
 
-  outing.party.leave("bob")
-  expect outing.reply_to("ann", "story")
+  party.leave("bob")
+  expect reply_to(edit party, "ann", "story")
     .ends_with("Day 1: ann made 1; bob (wild) made 5 and sent ann 3.\n")
-}
-
-test "every sea's opening ends by pointing to its numbers, for each person and on each return" (
-  seed: u64,
-) {
-  var rng = random.new(seed)
-  sea = each(Sea.all)
-  deal = any_deal(edit rng, sea)
-  var outing = set_sail(edit rng, sea, deal)
-  while not outing.is_over() {
-    for mat in outing.mats {
-      if not mat.is_here { continue }
-      opening = mat.seen.cut_text("\n--- Day 1 of").0
-      expect opening.ends_with("\nIf you play by the custom, type custom for this sea's numbers.\n")
-    }
-
-    outing.move_on(edit rng)
-  }
 }

@@ -1,9 +1,9 @@
 // Wild mats who are invited, and those who stand in for a person who has gone.
 import tasks
 import server/scenarios { close, wait }
+import ../helpers { unwrapped }
 import ../main { gather, iron_shown, made_by, receive, send, stand_in_warning, with_server }
 import ../newcomer
-import ../script { unwrapped }
 
 const wild_names: List<Text> = ["moss", "fern", "reed", "kelp"]
 
