@@ -1,5 +1,9 @@
 // The proof that every sea can be won, by mats who follow the custom and so go only by what they're
 // shown. The server never runs this.
+//
+// It has two results, and neither covers the other. `wins` says that the mats have won by the last
+// day, in a bare game where nobody comes or goes. `is_never_lost` covers a real round, whoever
+// comes and goes, but would also be true of a sea that never ended.
 import ./custom
 import ./day { Current, Hint, Plan, Seat, inflow, are_valid, max_mats, min_mats }
 import ./diary { Diary }
@@ -20,7 +24,7 @@ spec fn previous_seat(seat: Int, mats: Int) -> Int {
   if seat == 0 { mats - 1 } else { seat - 1 }
 }
 
-// Each mat is given only its own diary.
+// One day of `wins`. Each mat is given only its own diary.
 fn play_day(edit played: Game, edit diaries: List<Diary>, deal: [Size], belch: Belch) {
   proved require is_on_track(played, diaries, deal)
   claim played.sea == (old played).sea and played.days_played() == (old played).days_played() + 1
@@ -42,7 +46,7 @@ fn play_day(edit played: Game, edit diaries: List<Diary>, deal: [Size], belch: B
   proof stays_on_track(old played, old diaries, plans, played, diaries, deal)
 }
 
-// Plays a whole sea by the custom, and returns whether the mats won.
+// Plays by the custom for just the days that the sea allows, and returns whether the mats won.
 pub fn wins(sea: Sea, deal: [Size], belch: Belch) -> Bool {
   proved require is_deal(sea, deal)
   claim result
@@ -74,7 +78,8 @@ pub type Event =
   | dusk_is_due([Bool; max_mats])
 
 // Deals a real round, in which any seats are wild on any morning, people follow the custom, and
-// they go and come back at any time. Returns false if it's lost.
+// they go and come back at any time. Returns false if it's lost, and true if it's won or the events
+// run out first.
 pub fn is_never_lost(sea: Sea, are_wild: [Bool], events: [Event]) -> Bool {
   proved require min_mats <= are_wild.size <= max_mats
   claim result

@@ -33,7 +33,9 @@ fn sent_to_bob(sea: Sea, surplus: Surplus, turns: [Turn]) -> List<Text> {
   }
 }
 
-test "a player is sent the same bytes, whatever their own iron" (
+// secrecy.tests compares a whole morning's text at a time, in scripts of one shape. This compares
+// it after each command, in any order, so it also catches iron that changes when a line is sent.
+test "after each command, a player is sent the same bytes, whatever their own iron" (
   sea: Sea,
   surplus: Surplus,
   turns: List<Turn>,
@@ -44,6 +46,8 @@ test "a player is sent the same bytes, whatever their own iron" (
   for at in 0..min(with_least.size, with_more.size) { expect with_least[at] == with_more[at] }
 }
 
+// Random games, here and in secrecy.tests, may stop being compared at an early fizz. This one is
+// sure to reach the last day of the longest sea.
 test "through a whole sea with hints and a tide, a player's own iron changes nothing they're sent" {
   var turns = List<Turn>()
   for _ in 0..8 {
@@ -67,7 +71,6 @@ test "a player who stops reading is cut off, and the others aren't" {
 
   outbox = party.take_outbox("ann")
   expect outbox.is_last and outbox.text.ends_with("the tide took you.\n")
-  expect outbox.text.size < max_outbox_size + 100
   expect 65_536 - 100 < outbox.text.size < 65_536 + 100
 }
 
