@@ -1,7 +1,7 @@
 // Helpers for tests that play at a real party, with no server around it.
 import random { Rng }
 import ./command { Name }
-import ./party { Link, Party }
+import ./party { Link, Party, judge_join }
 import ./sea { Sea }
 
 // Seats are in the order of joining, so these aren't in the alphabet's.
@@ -9,13 +9,17 @@ pub const five_names: List<Name> = ["ed", "ann", "di", "bob", "cy"]
 
 pub fn key_for(name: Name) -> Text { name.pad_end(10, 'z') }
 
+fn new_link() -> Link { Link { id: 0, since: Clock.monotonic() } }
+
+// Joins with no key, and fails if that's refused.
 pub fn arrive(edit party: Party, name: Name) {
-  party.join(name, none, key_for(name), Link { id: 0, since: Clock.monotonic() })
+  _ = judge_join(party, name, none, is_seated: false)
+  party.seat_newcomer(name, key_for(name), new_link(), is_key_wrong: false)
 }
 
 pub fn come_back(edit party: Party, name: Name) {
   if not party.is_key_to(name, key_for(name)) { panic("{name} has no seat") }
-  _ = party.come_back(name, key_for(name), Link { id: 0, since: Clock.monotonic() })
+  _ = party.come_back(name, key_for(name), new_link())
 }
 
 pub fn party_of(names: [Name]) -> Party {

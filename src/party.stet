@@ -152,7 +152,7 @@ spec fn Party.has_key(self, word: Str) -> Bool {
   any guest in @guests { guest.player.key() == word }
 }
 
-spec fn Party.has_room_for(self, name: Str) -> Bool {
+pub spec fn Party.has_room_for(self, name: Str) -> Bool {
   @round is none and @guests.size < 5 and not @has(name) and not @has_key(name)
 }
 
@@ -160,32 +160,64 @@ pub fn Party.new(name: PartyName) -> Party { Party { name } }
 
 pub fn Party.is_empty(self) -> Bool { @guests.is_empty() }
 
-// Seats a newcomer, whose key will be `key`, whatever they typed.
-pub fn Party.join(edit self, name: Name, typed_key: Text?, key: Str, link: Link) fails Refusal {
-  claim never panics
-  claim fails == not (old self).has_room_for(name)
-  claim if fails Refusal(refusal) and (old self).has_key(name) { refusal.reason == not_a_name }
-  claim if fails { self == old self } else { @has(name) }
+// None of these ends in a newline, and nor does a refusal's reason. That's added as a line is sent.
+const not_a_name = "That's a key, not a name. Type: join PARTY NAME KEY"
+const wrong_key = "That key doesn't fit. It may be mistyped, or its seat may have gone."
+const how_to_start = "When everyone is here, type start. Type look to see the seas."
 
-  warning = @check_join(name, typed_key)
-  if @round is not none {
-    fail Refusal {
-      reason: "{warning}That party is out at sea. Try again when they've finished it.",
+// How a `join` gets a seat, if it isn't refused.
+pub type Admission = comes_back(key: Text) | newcomer(is_key_wrong: Bool)
+
+// Decides what a `join` comes to, by the first of four steps that applies. `party` is the one that
+// it names, if that exists, and `is_seated` says whether its connection already has a seat
+// anywhere.
+pub fn judge_join(party: read Party?, name: Name, key: Text?, is_seated: Bool) -> Admission
+    fails Refusal {
+  claim never panics
+  claim if is_seated { fails }
+  claim if not is_seated and party is some(named) {
+    if key is some(typed) and named.is_key_to(name, typed) {
+      succeeds and result == :comes_back(typed)
+    } else if named.has_room_for(name) {
+      succeeds and result == :newcomer(key is not none)
+    } else {
+      fails Refusal(refusal) and if named.has_key(name) { refusal.reason == not_a_name }
     }
   }
 
-  newcomer = Guest { name, player: :person(key, link), outbox: Outbox { text: warning } }
-  @admit(newcomer) catch refusal { fail Refusal { reason: warning + refusal.reason } }
-  @tell(@seat_of(name), @way_back(name, key) + how_to_start)
+  // 1. A key that fits gives its seat back.
+  does_key_fit = party is some(named) and key is some(typed) and named.is_key_to(name, typed)
+  if does_key_fit and not is_seated and key is some(typed) { return :comes_back(typed) }
+
+  // 2. A key in place of the name is refused, and nothing else is said.
+  if party is some(named) { named.check_name(name) }
+
+  // 3. Any other refusal follows the warning about a wrong key.
+  is_key_wrong = key is not none and not does_key_fit
+  obstacle: Text? = match party {
+    _ if is_seated => "You are already at a party."
+    some(named) if named.round is not none =>
+      "That party is out at sea. Try again when they've finished it."
+    some(named) => named.refusal_to_seat(name)
+    none => none
+  }
+
+  if obstacle is some(reason) {
+    fail Refusal { reason: if is_key_wrong { "{wrong_key}\n{reason}" } else { reason } }
+  }
+
+  // 4. Anyone else gets a new seat, after the same warning.
+  :newcomer(is_key_wrong)
 }
 
-const not_a_name = "That's a key, not a name. Type: join PARTY NAME KEY"
-const wrong_key = "That key doesn't fit. It may be mistyped, or its seat may have gone.\n"
+pub fn Party.seat_newcomer(edit self, name: Name, new_key: Str, link: Link, is_key_wrong: Bool) {
+  proved require @has_room_for(name)
+  claim never panics
+  claim @has(name)
 
-// Returns the warning, if any, that a `join` gets before it's seated or refused.
-pub fn Party.check_join(self, name: Name, typed_key: Text?) -> Text fails Refusal {
-  @check_name(name)
-  if typed_key is some(key) and not @is_key_to(name, key) { wrong_key } else { "" }
+  outbox = Outbox { text: if is_key_wrong { "{wrong_key}\n" } else { "" } }
+  @admit(Guest { name, player: :person(new_key, link), outbox })
+  @tell(@seat_of(name), "{@way_back(name, new_key)}{how_to_start}\n")
 }
 
 // A key would pass for a name, and everyone would be shown it.
@@ -194,8 +226,6 @@ fn Party.check_name(self, name: Name) fails Refusal {
 
   if @guests.any(guest => guest.has_key(name)) { fail Refusal { reason: not_a_name } }
 }
-
-const how_to_start = "When everyone is here, type start. Type look to see the seas.\n"
 
 fn Party.way_back(self, name: Name, key: Str) -> Text {
   "To get your seat back, connect again and type this line. Keep it to yourself.\n"
@@ -255,7 +285,7 @@ fn Party.welcome_back(edit self, seat: Seat, name: Name) {
       catch_up(playing.diary_of(seat), playing.plan_of(seat), playing.who_has_chosen(), @names()),
     )
   } else {
-    @tell(seat, how_to_start)
+    @tell(seat, "{how_to_start}\n")
   }
 }
 
@@ -283,22 +313,22 @@ pub fn Party.invite(edit self, host: Name, name: Name) fails Refusal {
     fail Refusal { reason: "Wild mats can only be invited between seas." }
   }
 
+  if @refusal_to_seat(name) is some(reason) { fail Refusal { reason } }
+
   @admit(Guest { name, player: :invited, outbox: closed_outbox })
   @tell(@seat_of(host), "Type custom to learn how wild mats play.\n")
 }
 
-fn Party.admit(edit self, take guest: Guest) fails Refusal {
-  proved require @round is none and not @has_key(guest.name)
+fn Party.refusal_to_seat(self, name: Name) -> Text? {
+  if @guests.size >= max_mats { return "That party already has {max_mats} mats." }
+  if @find(name) is not none { return "That party already has a mat named {name}." }
+  none
+}
 
-  if @guests.size >= max_mats {
-    fail Refusal { reason: "That party already has {max_mats} mats." }
-  }
+fn Party.admit(edit self, take guest: Guest) {
+  proved require @has_room_for(guest.name)
 
   name = guest.name
-  if @find(name) is not none {
-    fail Refusal { reason: "That party already has a mat named {name}." }
-  }
-
   @guests.push(guest)
   @tell_everyone("{name} drifts in. {@roll_call()}\n")
 }

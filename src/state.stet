@@ -4,7 +4,7 @@ import clock
 import shared_state { SharedState, Table, Tx, Visitor }
 import tasks
 import ./command { Action, Name, PartyName }
-import ./party { Link, Outbox, Parting, Party, Refusal }
+import ./party { Link, Outbox, Parting, Party, Refusal, judge_join }
 
 const key_size = 10
 const party_changed = tasks.Notify.new()
@@ -36,21 +36,22 @@ pub fn new() -> SharedState<State> { shared_state.new(State {}, State.visit_tabl
 pub unique type Membership { party_name: PartyName, name: Name, link: Link }
   cleanup leave(party_name, name, link)
 
-// Without a key that fits the seat, this is a newcomer. Returns none, and leaves the seat alone, if
-// the key fits but another connection took the seat less than `pace` ago.
-pub fn join(party_name: PartyName, name: Name, typed_key: Text?, pace: Duration) -> Membership?
+// Carries out a `join` from a connection that has no seat. Returns none, and leaves the seat alone,
+// if the key fits but another connection took the seat less than `pace` ago.
+pub fn join(party_name: PartyName, name: Name, key: Text?, pace: Duration) -> Membership?
     fails Refusal {
   link: Link? = shared_state.change(Shared, (state, tx) => {
     state.last_link_id += 1
     newest = Link { id: state.last_link_id, since: Clock.monotonic() }
     edit party = state.parties.get_or_insert(party_name, Party.new(party_name))
-    if typed_key is some(key) and party.is_key_to(name, key) {
-      if party.link_of(name) is some(held) and newest.since - held.since < pace { return none }
+    match judge_join(party, name, key, is_seated: false) {
+      :comes_back(own_key) => {
+        if party.link_of(name) is some(held) and newest.since - held.since < pace { return none }
 
-      parting = party.come_back(name, key, newest)
-      state.part_with(parting)
-    } else {
-      party.join(name, typed_key, new_key(), newest)
+        parting = party.come_back(name, own_key, newest)
+        state.part_with(parting)
+      }
+      :newcomer(is_key_wrong) => party.seat_newcomer(name, new_key(), newest, is_key_wrong)
     }
 
     tx.wake_all(news_of(party_name))
@@ -60,12 +61,12 @@ pub fn join(party_name: PartyName, name: Name, typed_key: Text?, pace: Duration)
   Membership { party_name, name, link: try link }
 }
 
-// Checks a `join` that can't go on, since its connection already has a seat.
-pub fn check_join(party_name: PartyName, name: Name, typed_key: Text?) -> Text fails Refusal {
-  shared_state.read(Shared, state => match state.parties.get(party_name) {
-    some(party) => party.check_join(name, typed_key)
-    none => Party.new(party_name).check_join(name, typed_key)
-  })
+// Fails with the answer to a `join` from a connection that already has a seat.
+pub fn refuse_join(party_name: PartyName, name: Name, key: Text?) fails Refusal {
+  _ = shared_state.read(
+    Shared,
+    state => judge_join(state.parties.get(party_name), name, key, is_seated: true),
+  )
 }
 
 fn new_key() -> Text {

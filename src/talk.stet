@@ -65,12 +65,12 @@ const help = """
 
   """
 
-const farewell = "You drift away.\n"
-const too_long = "That line is too long.\n"
+const farewell = "You drift away."
+const too_long = "That line is too long."
 
 pub fn handle_connection(edit connection: listener.Connection) {
   connection.send(welcome)
-  membership = wait_to_join(edit connection) else return connection.send(farewell)
+  membership = wait_to_join(edit connection) else return connection.send("{farewell}\n")
   keep_pace()
 
   // A player may wait a long time for friends. TCP keepalive drops one who has gone.
@@ -84,7 +84,7 @@ fn wait_to_join(edit connection: listener.Connection) -> Membership? {
     connection.mark_idle()
     line = connection.read_line(max_line_size) catch :too_long {
       connection.skip_line()
-      connection.send(too_long)
+      connection.send("{too_long}\n")
       continue
     }
 
@@ -135,7 +135,7 @@ fn attend(edit connection: listener.Connection, membership: Membership) {
     line = arrived else continue
     if is_in_long_line {
       is_in_long_line = false
-      connection.send(too_long)
+      connection.send("{too_long}\n")
       continue
     }
 
@@ -149,11 +149,8 @@ fn attend(edit connection: listener.Connection, membership: Membership) {
       match typed {
         :blank => {}
         :help => connection.send(help)
-        :quit => return connection.send(farewell)
-        :join(party_name, name, key) => {
-          warning = state.check_join(party_name, name, key)
-          connection.send("{warning}You are already at a party.\n")
-        }
+        :quit => return connection.send("{farewell}\n")
+        :join(party_name, name, key) => state.refuse_join(party_name, name, key)
         :invite(name) => membership.invite(name)
         :dismiss(name) => membership.dismiss(name)
         :act(action) => membership.act(action)
