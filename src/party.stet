@@ -85,7 +85,7 @@ pub type Party {
   }
   // Whoever comes or goes between seas, the story stays, for as long as the party does. These two
   // helpers run as a sea ends, when its round has just been taken out.
-  claim every method except [begin_night, finish] {
+  claim every method except [go_on_from_dusk, end_sea] {
     if (old @round) is none and @guests.size > 0 { @past_sea == old @past_sea }
   }
   // Everyone is shown every name, so no mat is ever given one that's the key of a seat here.
@@ -282,19 +282,16 @@ fn Party.welcome_back(edit self, seat: Seat, name: Name) {
   if @round is some(playing) {
     @tell(
       seat,
-      catch_up(playing.diary_of(seat), playing.plan_of(seat), playing.who_has_chosen(), @names()),
+      screen.catch_up(
+        playing.diary_of(seat),
+        playing.plan_of(seat),
+        playing.who_has_chosen(),
+        @names(),
+      ),
     )
   } else {
     @tell(seat, "{how_to_start}\n")
   }
-}
-
-fn catch_up(diary: Diary, own_plan: Plan?, has_chosen: [Bool], names: [Text]) -> Text {
-  proved require diary.mats() == names.size and has_chosen.size == names.size
-  proved require if own_plan?.hint is some(sent) { sent.to < names.size }
-
-  text = screen.recap(diary, names) + screen.progress(own_plan, has_chosen, names)
-  if own_plan is none { text } else { text + "That stands unless you change it before dusk.\n" }
 }
 
 fn Guest.parting(self, why: Str) -> Parting? {
@@ -414,6 +411,7 @@ fn Party.stand_in(edit self, seat: Seat, why: Str) {
   proved require any other, guest in @guests { other != seat and not guest.is_wild() }
   claim is_stood_in(old self, self, seat, why)
 
+  // The round stays out until it's waiting again. `go_on_from_dusk` says why.
   var playing = @round.take() else panic("a wild mat only stands in at sea")
   key = @guests[seat].player.key() else panic("only a person has a stand-in")
   @guests[seat].player = :stand_in(key)
@@ -421,7 +419,7 @@ fn Party.stand_in(edit self, seat: Seat, why: Str) {
   @announce_stand_in(why)
 
   playing.stand_in(seat)
-  if playing.end_day(@are_wild()) { @begin_night(playing) } else { @round = playing }
+  if playing.end_day(@are_wild()) { @go_on_from_dusk(playing) } else { @round = playing }
 }
 
 pub const stand_in_warning = "A stand-in reads all hints by the custom, whatever you had agreed."
@@ -517,10 +515,7 @@ pub fn Party.act(edit self, name: Name, action: Action) fails Refusal {
     :story => @tell(seat, @story(seat))
     :custom => @tell(seat, custom.explain(@round?.game.sea else @next_sea))
     :start(chosen) => @start(chosen else @next_sea)
-    :stop => {
-      if @round is none { fail not_at_sea() }
-      @call_off("{name} wants to stop")
-    }
+    :stop => @stop(name)
     :make(made, gift) => @choose(seat, Plan { made, hint: @address(seat, gift) })
   }
 }
@@ -573,8 +568,7 @@ fn Party.start(edit self, chosen: Sea) fails Refusal {
 
   dealt = Round.deal(chosen, @are_wild())
   @tell_everyone(screen.arrival(chosen))
-  @show_morning(dealt)
-  @round = dealt
+  @begin_morning(dealt)
 }
 
 fn Party.address(self, sender: Seat, gift: Gift?) -> Hint? fails Refusal {
@@ -624,19 +618,25 @@ fn Party.choose(edit self, seat: Seat, plan: Plan) fails Refusal {
     }
   }
 
+  // The round stays out until it's waiting again. `go_on_from_dusk` says why.
   var playing = @round.take() else fail not_at_sea()
   is_first_choice = playing.plan_of(seat) is none
   playing.choose(seat, plan)
   @tell(seat, @progress(playing, seat))
 
-  if playing.end_day(@are_wild()) { return @begin_night(playing) }
+  if playing.end_day(@are_wild()) { return @go_on_from_dusk(playing) }
 
   // A change of mind isn't announced, or players could signal by repeating it.
   if is_first_choice { @tell_others(seat, "{@guests[seat].name} has chosen.\n") }
   @round = playing
 }
 
-fn Party.begin_night(edit self, take playing: Round) {
+// Shows the dusk that has just fallen, and then either ends the sea or begins its next morning.
+//
+// A party's claims have to hold whenever one of its methods is called, and they say that its round
+// hasn't ended and is waiting for somebody. So a caller takes the round out before it adds what may
+// be the last plan, and the round only goes back once it's waiting again.
+fn Party.go_on_from_dusk(edit self, take playing: Round) {
   proved require @round is none and playing.game.mats() == @guests.size
   proved require if playing.game.ending is none {
     is_waiting_for_people(playing, @guests) and playing.is_at_dawn(@are_wild())
@@ -657,71 +657,72 @@ fn Party.begin_night(edit self, take playing: Round) {
     @round is none
   }
 
-  @show_dusk(playing)
-  if playing.game.record() is some(record) { return @finish(record) }
-
-  @show_morning(playing)
-  @round = playing
+  @show_everyone(:dusk, playing)
+  if playing.game.record() is some(record) { @end_sea(record) } else { @begin_morning(playing) }
 }
 
-fn Party.show_dusk(edit self, playing: Round) {
-  proved require playing.game.mats() == @guests.size
-  claim @has_players_of(old self)
-  claim every seat, guest in old @guests {
-    @guests[seat].outbox == guest.outbox.plus(screen.dusk(playing.game.view(seat), @names()))
-  }
-
-  names = @names()
-  for seat in 0..names.size {
-    invariant @has_players_of(old self)
-    invariant every other, guest in old @guests {
-      @guests[other].outbox
-        == if other < seat {
-          guest.outbox.plus(screen.dusk(playing.game.view(other), names))
-        } else {
-          guest.outbox
-        }
-    }
-
-    @tell(seat, screen.dusk(playing.game.view(seat), names))
-  }
-}
-
-fn Party.show_morning(edit self, playing: Round) {
-  proved require playing.game.mats() == @guests.size
-  claim @has_players_of(old self)
+// Shows the morning, and puts the round in the party.
+fn Party.begin_morning(edit self, take playing: Round) {
+  proved require @round is none and playing.game.ending is none
+  proved require is_waiting_for_people(playing, @guests) and playing.is_at_dawn(@are_wild())
+  claim @round == playing and @has_players_of(old self)
   claim every seat, guest in old @guests {
     @guests[seat].outbox
       == guest.outbox.plus(screen.morning(playing.game.view(seat), @names(), @are_wild()))
   }
 
+  @show_everyone(:morning, playing)
+  @round = playing
+}
+
+type TimeOfDay = morning | dusk
+
+fn screen_at(time: TimeOfDay, view: View, names: [Text], are_wild: [Bool]) -> Text {
+  proved require view.is_for(names.size) and are_wild.size == names.size
+
+  match time {
+    :morning => screen.morning(view, names, are_wild)
+    :dusk => screen.dusk(view, names)
+  }
+}
+
+// Each seat is shown its own view.
+fn Party.show_everyone(edit self, time: TimeOfDay, playing: Round) {
+  proved require playing.game.mats() == @guests.size
+  claim @has_players_of(old self)
+  claim every seat, guest in old @guests {
+    @guests[seat].outbox
+      == guest.outbox.plus(screen_at(time, playing.game.view(seat), @names(), @are_wild()))
+  }
+
   names = @names()
   are_wild = @are_wild()
   for seat in 0..names.size {
+    invariant @has_players_of(old self)
     invariant every other, guest in old @guests {
       @guests[other].outbox
         == if other < seat {
-          guest.outbox.plus(screen.morning(playing.game.view(other), names, are_wild))
+          guest.outbox.plus(screen_at(time, playing.game.view(other), names, are_wild))
         } else {
           guest.outbox
         }
     }
 
-    @tell(seat, screen.morning(playing.game.view(seat), names, are_wild))
+    @tell(seat, screen_at(time, playing.game.view(seat), names, are_wild))
   }
 }
 
-fn Party.call_off(edit self, why: Str) {
-  proved require @round is not none
-  claim @round is none and @has_stayers_of(old self)
+fn Party.stop(edit self, name: Name) fails Refusal {
+  claim fails == (old @round is none)
+  claim if fails { self == old self } else { @round is none and @has_stayers_of(old self) }
 
-  var playing = @round.take() else panic("only a sea that has begun is called off")
+  var playing = @round.take() else fail not_at_sea()
   playing.call_off()
-  @tell_everyone("\n{why}, so this sea is called off.\n")
-  @finish(playing.game.record() else panic("a sea that's called off has a record"))
+  @tell_everyone("\n{name} wants to stop, so this sea is called off.\n")
+  @end_sea(playing.game.record() else panic("a sea that's called off has a record"))
 }
 
-fn Party.finish(edit self, record: Record) {
+fn Party.end_sea(edit self, record: Record) {
   proved require @round is none and record.is_for(@guests.size)
   claim @round is none and @has_stayers_of(old self)
   claim @past_sea is some(past) and past.record == record and past.names == (old self).names()

@@ -227,7 +227,8 @@ fn outbox_on_return(
   proved require are_wild.size == names.size
     and if own_plan?.hint is some(sent) { sent.to < names.size }
 
-  Outbox {}.after_return(name, names, are_wild).plus(catch_up(diary, own_plan, has_chosen, names))
+  Outbox {}.after_return(name, names, are_wild)
+    .plus(screen.catch_up(diary, own_plan, has_chosen, names))
 }
 
 fn Party.refusal_at_sea(self, seat: Seat, action: Action) -> Refusal? {

@@ -80,8 +80,17 @@ pub fn morning(view: View, names: [Text], are_wild: [Bool]) -> Text {
   text + "Make 0 to {max_oxygen} oxygen, as in: make 4, or with a hint: make 4 send {friend} 2\n"
 }
 
+// What a person reads on coming back at sea.
+pub fn catch_up(diary: Diary, own_plan: Plan?, has_chosen: [Bool], names: [Text]) -> Text {
+  proved require diary.mats() == names.size and has_chosen.size == names.size
+  proved require if own_plan?.hint is some(sent) { sent.to < names.size }
+
+  text = recap(diary, names) + progress(own_plan, has_chosen, names)
+  if own_plan is none { text } else { text + "That stands unless you change it before dusk.\n" }
+}
+
 // The whole sea so far, as one seat saw it.
-pub fn recap(diary: Diary, names: [Text]) -> Text {
+fn recap(diary: Diary, names: [Text]) -> Text {
   proved require diary.mats() == names.size
   claim never panics
 
