@@ -119,13 +119,9 @@ spec fn do_people_choose(playing: Round, guests: [Guest]) -> Bool {
 
 // The same people and wild mats are in the same seats.
 spec fn Party.has_players_of(self, before: Party) -> Bool {
-  @players() == before.players()
-    and @names() == before.names()
-    and @are_wild() == before.are_wild()
-    and @guests.size == before.guests.size
-    and every seat, guest in @guests {
-      guest.name == before.guests[seat].name and guest.player == before.guests[seat].player
-    }
+  @guests.size == before.guests.size and every seat, guest in @guests {
+    guest.name == before.guests[seat].name and guest.player == before.guests[seat].player
+  }
 }
 
 spec fn Party.players(self) -> [(Name, Player)] { @guests.map(guest => (guest.name, guest.player)) }
@@ -279,6 +275,7 @@ fn Party.welcome_back(edit self, seat: Seat, name: Name) {
   claim every other in 0..@guests.size { is_told_of_return(old self, self, other, name) }
 
   @tell_everyone("{name} is back. {@roll_call()}\n")
+  prove @names() == (old self).names() and @are_wild() == (old self).are_wild()
   if @round is some(playing) {
     @tell(
       seat,
@@ -292,6 +289,8 @@ fn Party.welcome_back(edit self, seat: Seat, name: Name) {
   } else {
     @tell(seat, "{how_to_start}\n")
   }
+
+  prove @names() == (old self).names() and @are_wild() == (old self).are_wild()
 }
 
 fn Guest.parting(self, why: Str) -> Parting? {
@@ -459,16 +458,12 @@ pub fn Party.act(edit self, name: Name, action: Action) fails Refusal {
   claim if succeeds {
     every seat in 0..@guests.size {
       match action {
-        :look =>
-          is_told(old self, self, seat, if seat == actor { :own_look } else { :friend_looks })
-        :story => is_told(
-          old self,
-          self,
-          seat,
-          if seat == actor { story_cue(self, seat) } else { :friend_looks },
-        )
-        :custom =>
-          is_told(old self, self, seat, if seat == actor { :own_custom } else { :friend_looks })
+        :look | :story | :custom if seat != actor => is_told(old self, self, seat, :friend_reads)
+        :look => is_told(old self, self, seat, :own_look)
+        :story => if @round is some(playing) {
+          is_told(old self, self, seat, :own_story(playing.game.story(seat)))
+        }
+        :custom => is_told(old self, self, seat, :own_custom)
         :start(_) => is_told(old self, self, seat, :start)
         :stop => @round is none
         :make(made, gift) if seat == actor => is_told(old self, self, seat, :own_choice(Plan {
@@ -568,7 +563,8 @@ fn Party.start(edit self, chosen: Sea) fails Refusal {
 
   dealt = Round.deal(chosen, @are_wild())
   @tell_everyone(screen.arrival(chosen))
-  @begin_morning(dealt)
+  @show_everyone(:morning, dealt)
+  @round = dealt
 }
 
 fn Party.address(self, sender: Seat, gift: Gift?) -> Hint? fails Refusal {
@@ -658,18 +654,7 @@ fn Party.go_on_from_dusk(edit self, take playing: Round) {
   }
 
   @show_everyone(:dusk, playing)
-  if playing.game.record() is some(record) { @end_sea(record) } else { @begin_morning(playing) }
-}
-
-// Shows the morning, and puts the round in the party.
-fn Party.begin_morning(edit self, take playing: Round) {
-  proved require @round is none and playing.game.ending is none
-  proved require is_waiting_for_people(playing, @guests) and playing.is_at_dawn(@are_wild())
-  claim @round == playing and @has_players_of(old self)
-  claim every seat, guest in old @guests {
-    @guests[seat].outbox
-      == guest.outbox.plus(screen.morning(playing.game.view(seat), @names(), @are_wild()))
-  }
+  if playing.game.record() is some(record) { return @end_sea(record) }
 
   @show_everyone(:morning, playing)
   @round = playing
@@ -750,7 +735,9 @@ fn Party.see_off_stand_ins(edit self) {
   }
 
   @guests.retain(guest => guest.player is not :stand_in(_))
+  spec stayers = @players()
   if farewells != "" { @tell_everyone("\n{farewells}{@roll_call()}\n") }
+  prove @players() == stayers
 }
 
 pub fn Party.has_news_for(self, name: Name) -> Bool { @guests[@seat_of(name)].outbox.text != "" }

@@ -11,7 +11,7 @@ type Cue =
   | own_look
   | own_story(Story)
   | own_custom
-  | friend_looks
+  | friend_reads  // A friend typed `look`, `story` or `custom`.
   | own_choice(Plan)
   | choice_by(Seat)
 
@@ -23,11 +23,6 @@ fn sight(playing: Round, seat: Seat) -> Sight {
     own_plan: playing.plan_of(seat),
     has_chosen: playing.who_has_chosen(),
   }
-}
-
-// A mat that asks at sea may know its own seat's story. `is_told` says nothing between seas.
-spec fn story_cue(party: Party, seat: Seat) -> Cue {
-  if party.round is some(playing) { :own_story(playing.game.story(seat)) } else { :friend_looks }
 }
 
 // If the sea goes on, the player's outbox is just what `Outbox.after` makes of it. That isn't given
@@ -60,7 +55,7 @@ fn Outbox.after(self, cue: Cue, was: Sight, now: Sight, names: [Text], are_wild:
     )
     :own_story(story) => @plus(rock.tell_story(story, names))
     :own_custom => @plus(custom.explain(now.view.sea))
-    :friend_looks => self
+    :friend_reads => self
     :own_choice(plan) => {
       var has_chosen = copy was.has_chosen
       has_chosen[was.view.seat] = true

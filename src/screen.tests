@@ -155,7 +155,7 @@ test "each morning and each look shows every player the true bays" (seed: u64) {
   (truths, mail) = (played.truths(), played.play())
   for at in 0..truths.size {
     for seat in 0..played.names.size {
-      looks = played.days[at].moves.count(move => move.seat == seat and move.deed is :look)
+      looks = played.days[at].moves.count(move => move.seat == seat and move.request is :look)
       dawn = if at == 0 { "" } else { mail[at - 1][seat].dusk }
       expect bays_shown(dawn + mail[at][seat].morning)
         == List.filled(1 + looks, true_bays(played, truths[..at], seat))

@@ -10,8 +10,8 @@ import ./sea { Sea }
 // Each way for a command to be refused at sea.
 pub type Blunder = hint_to_nobody | hint_to_self | start_again
 
-pub type Deed = look | story | blunder(Blunder) | choose(Plan)
-pub data Move { seat: Int, deed: Deed }
+pub type Request = look | story | blunder(Blunder) | choose(Plan)
+pub data Move { seat: Int, request: Request }
 
 // The last move is the one that brings dusk. A bay only gets its belch if it needs one.
 pub data Day { moves: List<Move>, belches: List<Int> }
@@ -36,7 +36,7 @@ pub fn Script.truths(self) -> List<Truth> {
     morning = truths.last()?.night else @deal
     var plans = List.filled(@names.size, Plan { made: 0 })
     for move in today.moves {
-      if move.deed is :choose(plan) { plans[move.seat] = plan }
+      if move.request is :choose(plan) { plans[move.seat] = plan }
     }
 
     zeros = List.filled(@names.size, 0)
@@ -96,16 +96,16 @@ fn any_moves(edit rng: Rng, plans: [Plan]) -> List<Move> {
   rng.shuffle(edit order)
   for seat in order {
     is_last = seat == order[order.size - 1]
-    moves.push(Move { seat, deed: :look })
+    moves.push(Move { seat, request: :look })
     if not is_last and rng.below(2) == 0 {
-      moves.push(Move { seat, deed: :choose(any_plan(edit rng, seat, plans.size)) })
+      moves.push(Move { seat, request: :choose(any_plan(edit rng, seat, plans.size)) })
     }
 
-    moves.push(Move { seat, deed: :story })
-    moves.push(Move { seat: rng.below(plans.size), deed: :look })
-    moves.push(Move { seat: rng.below(plans.size), deed: :blunder(Blunder.all[rng.below(3)]) })
-    moves.push(Move { seat, deed: :choose(plans[seat]) })
-    if not is_last { moves.push(Move { seat, deed: :look }) }
+    moves.push(Move { seat, request: :story })
+    moves.push(Move { seat: rng.below(plans.size), request: :look })
+    moves.push(Move { seat: rng.below(plans.size), request: :blunder(Blunder.all[rng.below(3)]) })
+    moves.push(Move { seat, request: :choose(plans[seat]) })
+    if not is_last { moves.push(Move { seat, request: :look }) }
   }
 
   moves
@@ -149,7 +149,7 @@ pub fn Script.play(self) -> List<List<Mail>> {
 }
 
 fn Script.action(self, move: Move) -> Action {
-  match move.deed {
+  match move.request {
     :look => :look
     :story => :story
     :blunder(:hint_to_nobody) => :make(1, Gift { friend: "nobody", bubbles: 1 })

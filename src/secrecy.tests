@@ -45,8 +45,8 @@ fn with_other_choices(moves: [Move], seat: Int, plans: [Plan]) -> List<Move> {
   for move in moves {
     if move.seat == seat {
       changed.push(move)
-    } else if move.deed is :choose(_) and have_chosen.add(move.seat) {
-      changed.push(Move { ..move, deed: :choose(plans[move.seat]) })
+    } else if move.request is :choose(_) and have_chosen.add(move.seat) {
+      changed.push(Move { ..move, request: :choose(plans[move.seat]) })
     }
   }
 
