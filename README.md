@@ -99,7 +99,7 @@ With those left out, these rules are proved:
 - **At sea, you're sent only what you may know.** Your text is worked out from what your seat has
   seen, your own plan and story, and news that everyone gets: the names, who is wild, who has chosen,
   and who came or went. A refusal of `make` or `start` depends only on the command, the names and who
-  is wild (src/party_secrecy.stet). Other refusals, and what you're told on losing your seat, are only
+  is wild (src/party/secrecy.stet). Other refusals, and what you're told on losing your seat, are only
   tested. Nothing is proved or tested about how long a reply takes.
 - **At sea, the party hands over your seat only for your key.** Nobody new joins, nobody changes
   seats, and your key stays the same. Using it discards a plan that your stand-in chose, and changes

@@ -1,5 +1,6 @@
 // One party: who is at it, the sea that they're playing, and what each of them has yet to be told.
-part party_secrecy
+part party/secrecy
+part party/terms
 
 import sha256
 import ./command { Action, Gift, Name, PartyName }
@@ -103,54 +104,8 @@ pub type Party {
     }
   }
 
-spec fn is_waiting_for_people(playing: Round, guests: [Guest]) -> Bool {
-  playing.game.mats() == guests.size
-    and (any seat in 0..guests.size { playing.plan_of(seat) is none })
-    and every seat, guest in guests {
-      if guest.is_wild() { playing.plan_of(seat) is not none }
-    }
-}
-
-spec fn do_people_choose(playing: Round, guests: [Guest]) -> Bool {
-  playing.game.mats() == guests.size and every seat, guest in guests {
-    if playing.plan_of(seat) is some(plan) and plan.is_wild { guest.is_wild() }
-  }
-}
-
-// The same people and wild mats are in the same seats.
-spec fn Party.has_players_of(self, before: Party) -> Bool {
-  @guests.size == before.guests.size and every seat, guest in @guests {
-    guest.name == before.guests[seat].name and guest.player == before.guests[seat].player
-  }
-}
-
-spec fn Party.players(self) -> [(Name, Player)] { @guests.map(guest => (guest.name, guest.player)) }
-
-// The stand-ins have gone, and the rest are in the same order.
-spec fn Party.has_stayers_of(self, before: Party) -> Bool {
-  @players() == before.players().filter(((_, player)) => player is not :stand_in(_))
-}
-
-spec fn has_same_seats(one: [Guest], another: [Guest]) -> Bool {
-  one.size == another.size and every seat, guest in one {
-    guest.name == another[seat].name and guest.player.key() == another[seat].player.key()
-  }
-}
-
 // Why a command did nothing, in words for the player who typed it.
 pub data Refusal { reason: Text }
-
-spec fn Party.has(self, name: Str) -> Bool {
-  any guest in @guests { guest.name == name }
-}
-
-spec fn Party.has_key(self, word: Str) -> Bool {
-  any guest in @guests { guest.player.key() == word }
-}
-
-pub spec fn Party.has_room_for(self, name: Str) -> Bool {
-  @round is none and @guests.size < 5 and not @has(name) and not @has_key(name)
-}
 
 pub fn Party.new(name: PartyName) -> Party { Party { name } }
 

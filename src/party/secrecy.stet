@@ -1,4 +1,4 @@
-// The terms in which party.stet claims that a player at sea is sent only what they may know. The
+// The terms in which the party claims that a player at sea is sent only what they may know. The
 // server never runs this.
 part of party
 
@@ -98,67 +98,6 @@ spec fn Cue.is_for(self, mats: Int) -> Bool {
   }
 }
 
-spec fn is_last_to_choose(playing: Round, seat: Seat) -> Bool {
-  every other in 0..playing.game.mats() { other == seat or playing.plan_of(other) is not none }
-}
-
-// The mat at `seat` has chosen `plan`. If it was the last to choose, the day is played with
-// everyone's plans. Otherwise nothing else changes.
-spec fn is_choice(was: Round, now: Round, seat: Seat, plan: Plan) -> Bool {
-  mats = was.game.mats()
-  if is_last_to_choose(was, seat) {
-    now.game.days_played() == was.game.days_played() + 1 and every other in 0..mats {
-      now.game.last_plan(other) == if other == seat { plan } else { was.plan_of(other) }
-    }
-  } else {
-    now.game == was.game and now.dawn == was.dawn and every other in 0..mats {
-      now.diary_of(other) == was.diary_of(other)
-        and now.plan_of(other) == if other == seat { plan } else { was.plan_of(other) }
-    }
-  }
-}
-
-// Between seas, the named mat has gone, and the rest are in the same order.
-spec fn is_seen_off(before: Party, after: Party, name: Str) -> Bool {
-  after.round is none
-    and after.guests.size == before.guests.size - 1
-    and any gone, leaver in before.guests {
-      leaver.name == name and every seat, guest in after.guests {
-        was = before.guests[if seat < gone { seat } else { seat + 1 }]
-        guest.name == was.name and guest.player == was.player
-      }
-    }
-}
-
-// A wild mat has taken the seat, and has chosen unless there was a plan already. The sea goes on,
-// unless its last dusk was only waiting for that. The rest are sent just the news, and any dusk.
-spec fn is_stood_in(before: Party, after: Party, seat: Seat, why: Str) -> Bool {
-  was = before.round else return false
-  now = after.round
-    else return is_last_to_choose(was, seat) and every other, guest in before.guests {
-      other == seat or guest.player is :stand_in(_) or after.has(guest.name)
-    }
-
-  is_choice(was, now, seat, was.plan_of(seat) else wild_plan(was.diary_of(seat)))
-    and after.names() == before.names()
-    and every other, guest in before.guests {
-      if other == seat {
-        after.guests[other].player is :stand_in(_)
-      } else {
-        after.guests[other].player == guest.player
-          and if guest.outbox.after_stand_in(
-            why,
-            is_last_to_choose(was, seat),
-            now.game.view(other),
-            after.names(),
-            after.are_wild(),
-          ) returns outbox {
-            after.guests[other].outbox == outbox
-          }
-      }
-    }
-}
-
 fn Outbox.after_stand_in(
   self,
   why: Str,
@@ -239,17 +178,4 @@ fn Party.refusal_at_sea(self, seat: Seat, action: Action) -> Refusal? {
 pub proof fn a_refusal_reveals_nothing(one: Party, another: Party, seat: Seat, action: Action) {
   require one.names() == another.names(), one.are_wild() == another.are_wild()
   claim one.refusal_at_sea(seat, action) == another.refusal_at_sea(seat, action)
-}
-
-// The mat at `seat` has been sent `text`, and the rest of the party is just as it was.
-spec fn is_only_told(before: Party, after: Party, seat: Seat, text: Str) -> Bool {
-  after.name == before.name
-    and after.round == before.round
-    and after.next_sea == before.next_sea
-    and after.past_sea == before.past_sea
-    and after.has_players_of(before)
-    and every other, guest in before.guests {
-      after.guests[other].outbox
-        == if other == seat { guest.outbox.plus(text) } else { guest.outbox }
-    }
 }
