@@ -1,4 +1,7 @@
 // One party: who is at it, the sea that they're playing, and what each of them has yet to be told.
+part party/joining
+part party/keys
+part party/outboxes
 part party/secrecy
 part party/terms
 
@@ -14,20 +17,10 @@ import ./round { Round, wild_plan }
 import ./screen
 import ./sea { Sea }
 
-const max_outbox_size = 64 << 10  // A player who falls further behind than this is disconnected.
 const patience = 2m  // How old a morning has to be before a person who hasn't chosen is dismissed.
-
-// What a player has yet to be sent. If `is_last` is set, their connection ends after that.
-pub data Outbox { text: Text = "", is_last: Bool = false }
-
-// Nobody reads a wild mat's news, so its outbox takes none.
-const closed_outbox = Outbox { is_last: true }
 
 // The connection that a person is using, and when it took their seat.
 pub data Link { id: Int, since: MonotonicTime }
-
-// All that's left to send on a connection that has lost its seat.
-pub data Parting { link: Link, text: Text }
 
 // Who plays a seat. A stand-in is a wild mat who holds a person's seat until the sea ends.
 type Player = person(key: Text, link: Link) | stand_in(key: Text) | invited
@@ -46,10 +39,6 @@ fn Player.link(self) -> Link? {
 type Guest { name: Name, player: Player, outbox: Outbox }
 
 fn Guest.is_wild(self) -> Bool { @player is not :person(_, _) }
-
-fn Guest.has_key(self, word: Str) -> Bool {
-  @player.key() is some(own) and sha256.constant_time_eq(own, word)
-}
 
 // A sea that has ended, and the names that it was played under.
 type PastSea { record: Record, names: List<Name> }
@@ -104,185 +93,15 @@ pub type Party {
     }
   }
 
-// Why a command did nothing, in words for the player who typed it.
+// Why a command did nothing, in words for the player who typed it. Like the party's constant lines,
+// the reason has no newline at its end, and gets one as it's sent.
 pub data Refusal { reason: Text }
 
 pub fn Party.new(name: PartyName) -> Party { Party { name } }
 
 pub fn Party.is_empty(self) -> Bool { @guests.is_empty() }
 
-// None of these ends in a newline, and nor does a refusal's reason. That's added as a line is sent.
-const not_a_name = "That's a key, not a name. Type: join PARTY NAME KEY"
-const wrong_key = "That key doesn't fit. It may be mistyped, or its seat may have gone."
-const how_to_start = "When everyone is here, type start. Type look to see the seas."
-
-// How a `join` gets a seat, if it isn't refused.
-pub type Admission = comes_back(key: Text) | newcomer(is_key_wrong: Bool)
-
-// Decides what a `join` comes to, by the first of four steps that applies. `party` is the one that
-// it names, if that exists, and `is_seated` says whether its connection already has a seat
-// anywhere.
-pub fn judge_join(party: read Party?, name: Name, key: Text?, is_seated: Bool) -> Admission
-    fails Refusal {
-  claim never panics
-  claim if is_seated { fails }
-  claim if not is_seated and party is some(named) {
-    if key is some(typed) and named.is_key_to(name, typed) {
-      succeeds and result == :comes_back(typed)
-    } else if named.has_room_for(name) {
-      succeeds and result == :newcomer(key is not none)
-    } else {
-      fails Refusal(refusal) and if named.has_key(name) { refusal.reason == not_a_name }
-    }
-  }
-
-  // 1. A key that fits gives its seat back.
-  does_key_fit = party is some(named) and key is some(typed) and named.is_key_to(name, typed)
-  if does_key_fit and not is_seated and key is some(typed) { return :comes_back(typed) }
-
-  // 2. A key in place of the name is refused, and nothing else is said.
-  if party is some(named) { named.check_name(name) }
-
-  // 3. Any other refusal follows the warning about a wrong key.
-  is_key_wrong = key is not none and not does_key_fit
-  obstacle: Text? = match party {
-    _ if is_seated => "You are already at a party."
-    some(named) if named.round is not none =>
-      "That party is out at sea. Try again when they've finished it."
-    some(named) => named.refusal_to_seat(name)
-    none => none
-  }
-
-  if obstacle is some(reason) {
-    fail Refusal { reason: if is_key_wrong { "{wrong_key}\n{reason}" } else { reason } }
-  }
-
-  // 4. Anyone else gets a new seat, after the same warning.
-  :newcomer(is_key_wrong)
-}
-
-pub fn Party.seat_newcomer(edit self, name: Name, new_key: Str, link: Link, is_key_wrong: Bool) {
-  proved require @has_room_for(name)
-  claim never panics
-  claim @has(name)
-
-  outbox = Outbox { text: if is_key_wrong { "{wrong_key}\n" } else { "" } }
-  @admit(Guest { name, player: :person(new_key, link), outbox })
-  @tell(@seat_of(name), "{@way_back(name, new_key)}{how_to_start}\n")
-}
-
-// A key would pass for a name, and everyone would be shown it.
-fn Party.check_name(self, name: Name) fails Refusal {
-  claim fails == @has_key(name)
-
-  if @guests.any(guest => guest.has_key(name)) { fail Refusal { reason: not_a_name } }
-}
-
-fn Party.way_back(self, name: Name, key: Str) -> Text {
-  "To get your seat back, connect again and type this line. Keep it to yourself.\n"
-    + "join {@name} {name} {key}\n"
-}
-
-pub fn Party.is_key_to(self, name: Name, key: Str) -> Bool {
-  claim result == any guest in @guests { guest.name == name and guest.player.key() == key }
-
-  seat = @find(name) else return false
-  @guests[seat].has_key(key)
-}
-
 pub fn Party.link_of(self, name: Name) -> Link? { @guests[try @find(name)].player.link() }
-
-// Gives a person their seat back. Returns the parting for a connection that still held it.
-pub fn Party.come_back(edit self, name: Name, key: Str, link: Link) -> Parting? {
-  proved require @is_key_to(name, key)
-  claim never panics
-
-  // The sea and the plans are as they were, but for their stand-in's. No other seat changes hands.
-  claim match old @round {
-    some(was) => @round is some(now) and now.is_handed_back(was, @seat_of(name))
-    none => @round is none
-  }
-
-  claim @names() == (old self).names()
-  claim every seat, guest in old @guests {
-    if guest.name == name {
-      @guests[seat].player == :person(key, link) and result?.link == guest.player.link()
-    } else {
-      @guests[seat].player == guest.player
-    }
-  }
-
-  claim every seat in 0..@guests.size { is_told_of_return(old self, self, seat, name) }
-
-  seat = @find(name) else panic("a key is to a seat")
-  parting =
-    @guests[seat].parting("Your key was used on another connection, so this one is closed.\n")
-  if edit @round is some(playing) { playing.hand_back(seat) }
-  @guests[seat] = Guest { name, player: :person(key, link), outbox: Outbox {} }
-  @welcome_back(seat, name)
-  parting
-}
-
-fn Party.welcome_back(edit self, seat: Seat, name: Name) {
-  proved require seat < @guests.size and @guests[seat].name == name
-  proved require @guests[seat].outbox == Outbox {}
-  claim @round == old @round and @has_players_of(old self)
-  claim every other in 0..@guests.size { is_told_of_return(old self, self, other, name) }
-
-  @tell_everyone("{name} is back. {@roll_call()}\n")
-  prove @names() == (old self).names() and @are_wild() == (old self).are_wild()
-  if @round is some(playing) {
-    @tell(
-      seat,
-      screen.catch_up(
-        playing.diary_of(seat),
-        playing.plan_of(seat),
-        playing.who_has_chosen(),
-        @names(),
-      ),
-    )
-  } else {
-    @tell(seat, "{how_to_start}\n")
-  }
-
-  prove @names() == (old self).names() and @are_wild() == (old self).are_wild()
-}
-
-fn Guest.parting(self, why: Str) -> Parting? {
-  Parting { link: try @player.link(), text: @outbox.text + why }
-}
-
-pub fn Party.invite(edit self, host: Name, name: Name) fails Refusal {
-  claim never panics except [Party.seat_of]
-  claim fails == not (old self).has_room_for(name)
-  claim if fails Refusal(refusal) and (old self).has_key(name) { refusal.reason == not_a_name }
-  claim if fails { self == old self } else { @names() == (old self).names() + [name] }
-  claim if succeeds { @are_wild() == (old self).are_wild() + [true] }
-
-  @check_name(name)
-  if @round is not none {
-    fail Refusal { reason: "Wild mats can only be invited between seas." }
-  }
-
-  if @refusal_to_seat(name) is some(reason) { fail Refusal { reason } }
-
-  @admit(Guest { name, player: :invited, outbox: closed_outbox })
-  @tell(@seat_of(host), "Type custom to learn how wild mats play.\n")
-}
-
-fn Party.refusal_to_seat(self, name: Name) -> Text? {
-  if @guests.size >= max_mats { return "That party already has {max_mats} mats." }
-  if @find(name) is not none { return "That party already has a mat named {name}." }
-  none
-}
-
-fn Party.admit(edit self, take guest: Guest) {
-  proved require @has_room_for(guest.name)
-
-  name = guest.name
-  @guests.push(guest)
-  @tell_everyone("{name} drifts in. {@roll_call()}\n")
-}
 
 // Sends away a wild mat between seas, or an idle person at sea. Returns that person's parting.
 pub fn Party.dismiss(edit self, host: Name, name: Name, now: MonotonicTime) -> Parting?
@@ -695,22 +514,6 @@ fn Party.see_off_stand_ins(edit self) {
   prove @players() == stayers
 }
 
-pub fn Party.has_news_for(self, name: Name) -> Bool { @guests[@seat_of(name)].outbox.text != "" }
-
-pub fn Party.take_outbox(edit self, name: Name) -> Outbox {
-  // A player gets their own outbox, and nobody else's is touched.
-  claim every seat, guest in old @guests {
-    if guest.name == name {
-      result == guest.outbox and @guests[seat].outbox == Outbox {}
-    } else {
-      @guests[seat] == guest
-    }
-  }
-
-  seat = @seat_of(name)
-  replace(edit @guests[seat].outbox, Outbox {})
-}
-
 fn Party.names(self) -> List<Name> { @guests.map(guest => guest.name) }
 
 fn Party.are_wild(self) -> List<Bool> { @guests.map(guest => guest.is_wild()) }
@@ -723,34 +526,4 @@ fn Party.find(self, name: Name) -> Int? { @guests.find_where(guest => guest.name
 fn Party.seat_of(self, name: Name) -> Int {
   if @find(name) is some(seat) and not @guests[seat].is_wild() { return seat }
   panic("a connection only acts while it holds its seat")
-}
-
-fn Party.tell(edit self, seat: Seat, text: Str) {
-  proved require seat < @guests.size
-
-  @guests[seat].outbox.add(text)
-}
-
-fn Party.tell_others(edit self, seat: Seat, text: Str) {
-  claim @has_players_of(old self)
-  claim every other, guest in old @guests {
-    @guests[other].outbox == if other == seat { guest.outbox } else { guest.outbox.plus(text) }
-  }
-
-  for other in 0..@guests.size {
-    if other != seat { @tell(other, text) }
-  }
-}
-
-fn Party.tell_everyone(edit self, text: Str) {
-  claim @has_players_of(old self)
-  claim every seat, guest in old @guests { @guests[seat].outbox == guest.outbox.plus(text) }
-
-  for edit guest in @guests { guest.outbox.add(text) }
-}
-
-fn Outbox.add(edit self, text: Str) {
-  if @is_last { return }
-  @is_last = @text.size + text.size > max_outbox_size
-  @text.add(if @is_last { "You fell too far behind, and the tide took you.\n" } else { text })
 }
