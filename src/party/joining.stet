@@ -8,8 +8,7 @@ const how_to_start = "When everyone is here, type start. Type look to see the se
 pub type Admission = comes_back(key: Text) | newcomer(is_key_wrong: Bool)
 
 // Decides what a `join` comes to, by the first of four steps that applies. `party` is the one that
-// it names, if that exists, and `is_seated` says whether its connection already has a seat
-// anywhere.
+// it names, if that exists, and `is_seated` says whether its connection already has a seat.
 pub fn judge_join(party: read Party?, name: Name, key: Text?, is_seated: Bool) -> Admission
     fails Refusal {
   claim never panics
@@ -24,15 +23,15 @@ pub fn judge_join(party: read Party?, name: Name, key: Text?, is_seated: Bool) -
     }
   }
 
-  // 1. A key that fits gives its seat back.
-  does_key_fit = party is some(named) and key is some(typed) and named.is_key_to(name, typed)
-  if does_key_fit and not is_seated and key is some(typed) { return :comes_back(typed) }
+  is_key_wrong = key is some(typed) and not (party is some(named) and named.is_key_to(name, typed))
+
+  // 1. A key that fits gives its seat back, unless this connection has one.
+  if key is some(typed) and not is_key_wrong and not is_seated { return :comes_back(typed) }
 
   // 2. A key in place of the name is refused, and nothing else is said.
   if party is some(named) { named.check_name(name) }
 
   // 3. Any other refusal follows the warning about a wrong key.
-  is_key_wrong = key is not none and not does_key_fit
   obstacle: Text? = match party {
     _ if is_seated => "You are already at a party."
     some(named) if named.round is not none =>
@@ -130,6 +129,7 @@ fn Party.welcome_back(edit self, seat: Seat, name: Name) {
 
   @tell_everyone("{name} is back. {@roll_call()}\n")
   prove @names() == (old self).names() and @are_wild() == (old self).are_wild()
+  prove @guests[seat].outbox == Outbox {}.after_return(name, @names(), @are_wild())
   if @round is some(playing) {
     @tell(
       seat,
@@ -145,4 +145,5 @@ fn Party.welcome_back(edit self, seat: Seat, name: Name) {
   }
 
   prove @names() == (old self).names() and @are_wild() == (old self).are_wild()
+  prove is_told_of_return(old self, self, seat, name)
 }
