@@ -1,6 +1,5 @@
 // One party: who is at it, the sea that they're playing, and what each of them has yet to be told.
-// This file has its data, the claims that always hold of it, and lookups. Each job has its own
-// part.
+// This file has its data, the claims that always hold of it, and lookups. Each job has a part.
 part party/actions
 part party/dismissal
 part party/joining
@@ -74,8 +73,13 @@ pub type Party {
       now.is_at_dawn(@are_wild())
     }
   }
+  // At sea, each seat keeps its name and its key.
   claim every method {
-    if (old @round) is not none and @round is not none { has_same_seats(@guests, old @guests) }
+    if (old @round) is not none and @round is not none {
+      @guests.size == (old @guests).size and every seat, guest in old @guests {
+        @guests[seat].name == guest.name and @guests[seat].player.key() == guest.player.key()
+      }
+    }
   }
   // Whoever comes or goes between seas, the story stays, for as long as the party does. These two
   // helpers run as a sea ends, when its round has just been taken out.

@@ -28,12 +28,6 @@ spec fn do_people_choose(playing: Round, guests: [Guest]) -> Bool {
   }
 }
 
-spec fn has_same_seats(one: [Guest], another: [Guest]) -> Bool {
-  one.size == another.size and every seat, guest in one {
-    guest.name == another[seat].name and guest.player.key() == another[seat].player.key()
-  }
-}
-
 // The same people and wild mats are in the same seats.
 spec fn Party.has_players_of(self, before: Party) -> Bool {
   @guests.size == before.guests.size and every seat, guest in @guests {
