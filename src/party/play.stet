@@ -120,7 +120,6 @@ fn Party.show_everyone(edit self, time: TimeOfDay, playing: Round) {
   names = @names()
   are_wild = @are_wild()
   for seat in 0..names.size {
-    invariant @has_players_of(old self)
     invariant every other, guest in old @guests {
       @guests[other].outbox
         == if other < seat {
