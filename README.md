@@ -1,21 +1,78 @@
 # The First Breath Party
 
-Two to five friends play mats of cyanobacteria, planning a surprise party for a planet. Each bay
-holds iron that swallows oxygen until it's used up. You see everyone's iron except your own, and you
-win if every bay bubbles over on the same day. Your only way to speak is to send a friend one, two
-or three bubbles, and those rust the very iron that you were hinting at. Wild mats, which the
-server plays, let you play alone, and stand in for friends who go.
+This is a cooperative game for two to five friends, played by typing lines to a small server. You are
+mats of cyanobacteria, planning a surprise party for a planet: its first breath of oxygen.
 
-## Running it
+Each mat's bay holds iron, which swallows oxygen until it's used up. You see everyone's iron except
+your own, and you all win if every bay bubbles over on the same day. Your only way to speak is to
+send a friend one, two or three bubbles, and those rust the very iron that you were hinting at. You
+can also play alone, with wild mats, which the server plays.
+
+## Your first game
+
+Build the server, and start it:
 
     stet build
     tmp/main --listen 127.0.0.1:7411
 
-Each player connects with any line-by-line client, such as `nc 127.0.0.1 7411`. For friends on other
-machines, listen on an address that they can reach. One server holds many parties, and saves nothing.
+In another terminal, connect with any line-by-line client:
+
+    nc 127.0.0.1 7411
+
+After the welcome, type the four lines that are marked with `>` here, without the mark.
+
+```
+> join tidepool ann
+ann drifts in. Here: ann.
+To get your seat back, connect again and type this line. Keep it to yourself.
+join tidepool ann tfihzuckpl
+When everyone is here, type start. Type look to see the seas.
+> invite moss
+moss drifts in. Here: ann, moss (wild).
+Type custom to learn how wild mats play.
+> start
+
+=== Sea 1: The Warm Shallows ===
+Each bay holds 10 to 18 iron. You have 5 days to bubble over together.
+If you play by the custom, type custom for this sea's numbers.
+
+--- Day 1 of 5 ---
+  ann         ?? (your bay began with 10 to 18, and has swallowed 0 since)
+  moss (wild) 14 ##############
+Make 0 to 5 oxygen, as in: make 4, or with a hint: make 4 send moss 2
+> make 4 send moss 2
+You will make 4 oxygen, and send 2 of it to moss.
+
+Dusk falls on day 1.
+  oo  You send moss 2 bubbles.
+  ooo moss sends YOU 3 bubbles.
+
+--- Day 2 of 5 ---
+  ann         ?? (your bay began with 10 to 18, and has swallowed 5 since)
+  moss (wild) 10 ##########
+Make 0 to 5 oxygen, as in: make 4, or with a hint: make 4 send moss 2
+```
+
+Your key won't be `tfihzuckpl`, and these numbers depend on the deal:
+
+- moss begins with 10 to 18 iron, which is 14 here. On day 2 it has 4 less, since it kept 2 bubbles
+  of its own and you sent it 2.
+- moss sends you 1, 2 or 3 bubbles, according to your iron. Its 3 means that you began with 16 to 18.
+- By day 2 your bay has swallowed those and the 2 that you kept, which makes 5 here.
+
+Now type `custom` to learn what moss's hints mean, and how to play the other days. Your hint of 2 told
+moss that it began with 13 to 15. If it didn't, type `stop` and then `start` for a fresh deal.
+
+## Playing with friends
+
+Friends join the same party, each under their own name, and then anyone types `start`. If they're on
+other machines, have the server listen on an address that they can reach. One server holds many
+parties, has no accounts, and saves nothing.
 
 Choose a party name that's hard to guess. Anyone who knows it can join between seas, and a stranger
 can't be removed.
+
+## Commands
 
 | Type | To |
 |-|-|
@@ -34,23 +91,19 @@ can't be removed.
 
 ## The rules
 
-- Each morning you secretly make 0 to 5 oxygen, and may send 1 to 3 bubbles of it to one friend. The
-  rest lands in your own bay. Once everyone has chosen, it all happens at once.
+One game is called a sea, and allows you five to eight days.
+
+- Each morning you secretly choose a plan. You make 0 to 5 oxygen, and may send 1 to 3 bubbles of it
+  to one friend as a hint. The rest lands in your own bay. Once everyone has chosen, dusk falls, and
+  it all happens at once.
 - You may change your plan until dusk. A change of mind that arrives after dusk is the next day's plan.
 - One bubble rusts one iron. A bay fizzes when it gets more oxygen than it has iron left.
-- Fizz without the others, and the volcano gulps your oxygen and belches fresh iron into your bay.
-- Fizz together before the days run out, and there's a festival. Win or lose, everyone then sees the
-  game retold as banded rock.
+- If you fizz without the others, the volcano gulps your oxygen and belches fresh iron into your bay,
+  and the game goes on.
+- If you all fizz together before the days run out, there's a festival. Win or lose, everyone then
+  sees the game retold as banded rock.
 - There are five seas. From the third on, a current carries one or two bubbles of each hint on to
   the next bay, though one always stays. In the fifth, it turns around each day.
-
-A morning looks like this to ann:
-
-    --- Day 2 of 7 ---
-      ann        ?? (your bay began with 10 to 27, and has swallowed 4 since)
-      bob        15 ###############
-      cy         10 ##########
-    The current runs ann > bob > cy > ann.
 
 `story` tells each day whose dusk has fallen, in the rock's words:
 
@@ -69,92 +122,47 @@ until the sea is over. Those numbers would tell you your iron.
   knows only what you were shown, and a plan that you had chosen stands.
 - **A stand-in reads all hints by the custom, whatever you and your friends had agreed.** If you were
   using another code, it will misread you, and you may misread it.
-- Your key gives you your seat back, and shows you the sea so far. Anyone who has it can do the same,
-  and it isn't encrypted on its way.
+
+## Keys and coming back
+
+- You're told a key when you join. It gives you your seat back, and shows you the sea so far. Anyone
+  who has it can do the same, and it isn't encrypted on its way.
 - When you come back, a plan that you chose for today still stands. One that your stand-in chose is
   discarded unseen, and dusk waits for you.
 - A key lasts as long as its seat, which goes if you drop between seas, and it can't be changed.
   You're told when one doesn't fit. If you're then seated as a newcomer, keep the new key.
 - If you type your key where a name belongs, it's refused, so that your friends aren't shown it. Only
   an exact key of that party is refused. A mistyped key, or one from another party, is taken as a name.
-- A party ends when its last person goes, even at sea.
+- A party ends when its last person goes, even at sea, and no key brings it back.
 
-## What's proved
+## What is proved
 
-The proofs are about a party, its sea, and the text that it queues for each player. Three things are
-only tested, in every rule below:
+`stet prove` shows that these rules hold in every game:
 
-- **Connections:** reading your line as the right command, tying your connection to your seat and no
-  other, and delivering your text.
-- **Wording:** that the screen, the story and the rock say what their facts say.
-- **The moment that a sea ends:** that the choice which ends it is played as chosen, what you're sent
-  then, and that the rock and the later story are given that sea's record.
+- **Your own iron is hidden.** The bays and the story that you're shown at sea don't depend on it,
+  except through whether your bay fizzed.
+- **Plans are secret until dusk.** Until then, your friends are told only that you have chosen.
+- **Every bubble is accounted for.** It rusts iron, is gulped by the volcano, or reaches the sky.
+- **A sea is won exactly when every bay fizzes on the same day.**
+- **Every sea can be won within its days.** Two to five mats who follow the custom win every deal.
+  Leaving and coming back can't lose a sea, so long as each day's plans are the custom's.
+- **A wild mat doesn't peek.** It goes only by what a person in its seat would have been shown.
+- **Dusk waits for every person who holds a seat,** and never for a wild mat.
+- **At sea, a party hands over your seat only for your key.** It never lets one of its keys be taken
+  as a name.
+- **The story at sea agrees with what was played,** and asking for it changes nothing.
 
-With those left out, these rules are proved:
+## What is only tested
 
-- **Your own iron is hidden.** You see everyone's iron but yours. Two games that differ only in your
-  iron, and get the same plans, show you the same bays and story each day, until your bay fizzes in
-  just one of them (src/secrecy.stet). Each bay's deal and each belch is a separate random draw over
-  its whole range.
-- **At sea, you're sent only what you may know.** Your text is worked out from what your seat has
-  seen, your own plan and story, and news that everyone gets: the names, who is wild, who has chosen,
-  and who came or went. A refusal of `make` or `start` depends only on the command, the names and who
-  is wild (src/party/secrecy.stet). Other refusals, and what you're told on losing your seat, are only
-  tested. Nothing is proved or tested about how long a reply takes.
-- **At sea, the party hands over your seat only for your key.** Nobody new joins, nobody changes
-  seats, and your key stays the same. Using it discards a plan that your stand-in chose, and changes
-  no other plan, no other seat and not the morning's age. That a connection can't use your seat
-  without being handed it, that your old one is closed, and that your key is random and told only to
-  you, are only tested.
-- **No mat is given a name that's the key of a seat at its party.** `join` and `invite` refuse it,
-  always in the same words. That no other line shows your key to a friend is only tested. A mistyped
-  key, or one from another party, counts as a name.
-- **Plans are secret until dusk.** Until the last mat has chosen, a choice changes nothing but that
-  mat's plan. The others are told once that you've chosen, and nothing when you look, change your mind
-  or are refused. A plan with legal amounts is accepted, unless its hint is for yourself or for someone
-  who isn't there. Dusk plays each mat's latest plan.
-- **A wild mat goes only by what its seat was shown** on each morning so far. Whatever anyone does,
-  its plan is legal, and makes 5 on the last day.
-- **A sea waits for people, and never for a wild mat.** Each morning begins with a plan for every
-  wild mat, and none for any person. A stand-in keeps the plan that it finds, or else chooses at once.
-  While you hold your seat, it never has a wild mat's plan, so dusk can't fall until you've chosen.
-- **At sea, you can be dismissed exactly when** someone else asks, you have no plan, and the morning
-  is at least two minutes old. Timing the morning is only tested.
-- **Every bubble is accounted for.** Each day, and over a whole sea, all that's made rusts iron, is
-  gulped or reaches the sky. Iron only goes by rusting, and only comes by a belch.
-- **A sea keeps a true record,** with each day's plans, iron, rust and belches as they were played.
-  That the rock is written from that record, and that everyone gets the same rock, are only tested.
-- **The story agrees with that record.** At sea it has every past day's plans, fizzes, gulps and
-  belches, except your own gulps and belches. No later day makes any of that untrue. That between seas
-  it tells the latest sea is only tested.
-- **Anyone at the party may ask for the story.** Asking changes nothing, and nobody else is told.
-- **Every sea can be won in its days, by the custom,** for two to five mats and every deal. It's
-  never lost if every plan is the custom's for the day on which it's played, whichever seats are wild
-  and whenever people go or return (src/convention.stet). A line that arrives just after dusk is
-  played on the next day, and so can lose. That the text of `custom` gives the same rules, and that
-  the screen shows enough to follow them, are only tested.
-- **You win exactly when every bay fizzes on the same day.** Only three things end a sea: `stop`, the
-  last person leaving, and a dusk. The game's rules make a dusk the last only if you've won or the
-  days have run out. That the party ends the sea at that dusk, and throws a festival just for a win,
-  is only tested.
-- **No line, command or departure crashes a party,** short of running out of memory. A refused
-  command changes nothing. When someone leaves, the rest stay as long as one of them is a person,
-  though stand-ins go when the sea ends. Between seas, any person may start one if there are two or
-  more mats. That whoever acts or leaves is a person at the party is checked at run time.
+The proofs are about what happens inside a party. `stet test --scripts` checks the parts around that
+on many games, but not on all, and the rules above rely on those parts too.
 
-## What's only tested
+- **Connections are only tested.** That includes reading your line correctly, tying you to your own
+  seat, telling your key to nobody else, and coping with players who vanish or flood the server.
+- **The wording is only tested.** Tests compare the screen, the story and the rock with a simpler
+  version of the game, and have a player win by reading nothing but `custom` and the screen.
+- **The end of a sea is only tested.** That includes playing the last choice as it was typed, throwing
+  a festival just for a win, and giving everyone the same true rock and story afterward.
+- **The limits, timeouts, warnings and toasts are only tested.**
 
-- **What players read.** Scripted seas, for two to five mats, are played at a real party. Every
-  seat's mornings, looks, stories, dusks and rock are compared with a plain version that follows each
-  bubble. That also covers the turning of the tide.
-- **The secrets, byte for byte.** The same seas are played twice, changing one mat's iron, its
-  belches or its friends' plans, and that mat has to be sent the same text.
-- **The custom in words.** A plain player reads `custom` and the screen. It chooses as a wild mat
-  does in any game, and wins at real parties where people leave, are dismissed and come back.
-- **Connections.** src/scenes/ runs the server with players who act at once, vanish, stop reading,
-  flood it, type nonsense or share a key, and with parties that share names. test/run.stet plays
-  thirty full parties at once on real sockets, and thirty in which a person comes back.
-- **Warnings:** that you're told when your key doesn't fit, that each sea's opening points to `custom`,
-  and that `help` and your own dismissal say how a stand-in reads hints.
-- **The rest:** what each line means, the limits and timeouts, the `(wild)` marks, which sea comes
-  next, and the toasts.
+NOTES.md has the game's finer rules, and AGENTS.md is a guide to the code.
