@@ -61,7 +61,8 @@ Your key won't be `tfihzuckpl`, and these numbers depend on the deal:
 - By day 2 your bay has swallowed those and the 2 that you kept, which makes 5 here.
 
 Now type `custom` to learn what moss's hints mean, and how to play the other days. Your hint of 2 told
-moss that it began with 13 to 15. If it didn't, type `stop` and then `start` for a fresh deal.
+moss that it began with 13 to 15. If its iron was anything else, you've misled it, so type `stop` and
+then `start` for a fresh deal.
 
 ## Playing with friends
 
@@ -163,6 +164,7 @@ on many games, but not on all, and the rules above rely on those parts too.
   version of the game, and have a player win by reading nothing but `custom` and the screen.
 - **The end of a sea is only tested.** That includes playing the last choice as it was typed, throwing
   a festival just for a win, and giving everyone the same true rock and story afterward.
-- **The limits, timeouts, warnings and toasts are only tested.**
+- **So are the smaller things:** the limits and timeouts, the toasts, and the words of warnings,
+  farewells and most refusals.
 
 NOTES.md has the game's finer rules, and AGENTS.md is a guide to the code.
